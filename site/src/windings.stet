@@ -1,0 +1,66 @@
+// The ordered list of the line's windings, and the one rule by which they cancel.
+
+// Each table is known by its cloth.
+pub table Cloth | title: Str {
+  jade          | "Jade"
+  chili         | "Chili"
+  ginger        | "Ginger"
+  plum          | "Plum"
+  indigo        | "Indigo"
+}
+
+// Which way the line goes round a table, seen from above, on its way from the door to the cart.
+pub type Turn = clockwise | counterclockwise
+
+pub table Turn.opposite(self) -> Turn {
+  :clockwise        => :counterclockwise
+  :counterclockwise => :clockwise
+}
+
+pub data Winding { cloth: Cloth, turn: Turn }
+
+pub fn Winding.undoes(self, other: Winding) -> Bool {
+  @cloth == other.cloth and @turn == other.turn.opposite()
+}
+
+// The list runs from the door to the cart.
+pub type Windings { pub readonly list: List<Winding> }
+  claim has_nothing_to_cancel(@list)
+
+pub fn Windings.new() -> Windings { Windings { list: [] } }
+
+// Adds a winding at the cart's end, where it cancels its neighbor if that's its opposite.
+pub fn Windings.add(edit self, winding: Winding) {
+  claim @list == with_winding(old @list, winding)
+
+  // A winding that's buried under another never comes undone, and never moves.
+  claim every i in 0..(old @list).size - 1 { @list[i] == (old @list)[i] }
+
+  if @list.last() is some(neighbor) and winding.undoes(neighbor) {
+    _ = @list.pop()
+  } else {
+    @list.push(winding)
+  }
+}
+
+pub spec fn are_opposite(a: Winding, b: Winding) -> Bool { a.cloth == b.cloth and a.turn != b.turn }
+
+pub spec fn has_nothing_to_cancel(list: [Winding]) -> Bool {
+  every i in 1..list.size { not are_opposite(list[i - 1], list[i]) }
+}
+
+pub spec fn with_winding(list: [Winding], winding: Winding) -> [Winding] {
+  claim if has_nothing_to_cancel(list) { has_nothing_to_cancel(result) }
+
+  if list.size > 0 and are_opposite(list[list.size - 1], winding) {
+    list[..list.size - 1]
+  } else {
+    list + [winding]
+  }
+}
+
+// A wrong turn can always be taken back.
+pub proof fn opposites_cancel(list: [Winding], there: Winding, back: Winding) {
+  require has_nothing_to_cancel(list) and are_opposite(there, back)
+  claim with_winding(with_winding(list, there), back) == list
+}

@@ -1,0 +1,30 @@
+import ./helpers { ccw, cw }
+
+fn left_of(added: [Winding]) -> List<Winding> {
+  var windings = Windings()
+  for winding in added { windings.add(winding) }
+  windings.list
+}
+
+test "neighboring opposites round one table cancel, from the inside out" {
+  expect left_of([cw(:jade), ccw(:jade)]).is_empty()
+  expect left_of([cw(:plum), ccw(:jade), cw(:chili), ccw(:chili), cw(:jade)]) == [cw(:plum)]
+}
+
+test "two windings the same way pile up" {
+  expect left_of([cw(:jade), cw(:jade)]) == [cw(:jade), cw(:jade)]
+}
+
+test "opposites round different tables don't cancel" {
+  expect left_of([cw(:jade), ccw(:chili)]) == [cw(:jade), ccw(:chili)]
+}
+
+test "opposites with another winding between them don't cancel" {
+  knot = [cw(:jade), cw(:chili), ccw(:jade), ccw(:chili)]
+  expect left_of(knot) == knot
+}
+
+test "any tangle comes out when it's retraced" (tangle: List<Winding>) {
+  way_back = tangle.reversed().map(winding => Winding { ..winding, turn: winding.turn.opposite() })
+  expect left_of(tangle + way_back).is_empty()
+}
