@@ -1,7 +1,12 @@
-import ./floor { Across, Down, Point }
+import ./floor { Across, Down, Point, Table }
 import ./windings { Cloth, Winding }
 
 pub fn cw(cloth: Cloth) -> Winding { Winding { cloth, turn: :clockwise } }
 pub fn ccw(cloth: Cloth) -> Winding { Winding { cloth, turn: :counterclockwise } }
 
 pub fn at(x: Across, y: Down) -> Point { Point { x, y } }
+
+pub const two_tables: List<Table> = [
+  Table { cloth: :jade, center: at(2000, 4000) },
+  Table { cloth: :chili, center: at(-2000, 4000) },
+]

@@ -1,0 +1,105 @@
+part of stripes
+
+spec fn count_of(turn: Turn?) -> Int {
+  if turn == :clockwise { 1 } else if turn == :counterclockwise { -1 } else { 0 }
+}
+
+// For one table, going by a corner crosses its stripe as often, on balance, as going straight.
+proof fn crossings_add_up(table: Table, a: Point, corner: Point, b: Point) {
+  require is_outside(table, a, corner, b)
+  claim count_of(crossing(table, a, corner)) + count_of(crossing(table, corner, b))
+    == count_of(crossing(table, a, b))
+
+  center = table.center
+  (first, second, third) = (cross(center, a, corner), cross(center, corner, b), cross(center, b, a))
+  (past_a, past_b) = (cross(door, center, a), cross(door, center, b))
+  past_corner = cross(door, center, corner)
+  prove cross(center, a, b) == -third
+
+  // These can't add up to nothing if their signs all agree.
+  prove first * past_b + second * past_a + third * past_corner == 0
+  sign_of_product(first, past_b)
+  sign_of_product(second, past_a)
+  sign_of_product(third, past_corner)
+}
+
+proof fn sign_of_product(a: Int, b: Int) {
+  claim (a * b > 0) == ((a > 0 and b > 0) or (a < 0 and b < 0))
+  claim (a * b == 0) == (a == 0 or b == 0)
+}
+
+proof fn past_the_earlier(earlier: Table, later: Table, point: Point) {
+  require earlier.center.y > 0 and later.center.y > 0
+  require is_past(earlier, later.center) and is_past(later, point)
+  claim is_past(earlier, point)
+
+  (a, b) = (earlier.center, later.center)
+  prove cross(door, a, point) * b.y == cross(door, a, b) * point.y + cross(door, b, point) * a.y
+  sign_of_product(cross(door, a, point), b.y)
+  sign_of_product(cross(door, a, b), point.y)
+  sign_of_product(cross(door, b, point), a.y)
+}
+
+// A step that stays past the last table meets the stripes of none of the first `count`.
+proof fn meets_no_earlier(list: [Winding], tables: [Table], count: Int, a: Point, b: Point) {
+  require in_order(tables) and 0 <= count < tables.size
+  require is_past(tables[tables.size - 1], a) and is_past(tables[tables.size - 1], b)
+  claim after_step(list, tables[..count], a, b) == list
+
+  if count == 0 { return }
+  past_the_earlier(tables[count - 1], tables[tables.size - 1], a)
+  past_the_earlier(tables[count - 1], tables[tables.size - 1], b)
+  meets_no_earlier(list, tables, count - 1, a, b)
+}
+
+proof fn two_steps_as_one(list: [Winding], tables: [Table], a: Point, corner: Point, b: Point) {
+  require in_order(tables) and has_nothing_to_cancel(list)
+  require every table in tables { is_outside(table, a, corner, b) }
+
+  spec by_corner = after_step(after_step(list, tables, a, corner), tables, corner, b)
+  spec straight = after_step(list, tables, a, b)
+  claim by_corner == straight
+
+  last = tables.last() else return
+  others = tables[..tables.size - 1]
+  clockwise = Winding { cloth: last.cloth, turn: :clockwise }
+  counterclockwise = Winding { cloth: last.cloth, turn: :counterclockwise }
+  backed = with_winding(list, counterclockwise)
+  halfway = after_step(list, others, a, corner)
+
+  crossings_add_up(last, a, corner, b)
+  match (crossing(last, a, corner), crossing(last, corner, b)) {
+    (none, none) | (none, some(:clockwise)) => {
+      two_steps_as_one(list, others, a, corner, b)
+      prove by_corner == straight
+    }
+    (some(:counterclockwise), none) => {
+      two_steps_as_one(backed, others, a, corner, b)
+      prove by_corner == straight
+    }
+    (some(:clockwise), none) => {
+      two_steps_as_one(list, others, a, corner, b)
+      meets_no_earlier(halfway, tables, others.size, corner, b)
+      meets_no_earlier(with_winding(halfway, clockwise), tables, others.size, corner, b)
+      prove by_corner == straight
+    }
+    (none, some(:counterclockwise)) => {
+      two_steps_as_one(backed, others, a, corner, b)
+      meets_no_earlier(list, tables, others.size, a, corner)
+      meets_no_earlier(backed, tables, others.size, a, corner)
+      prove by_corner == straight
+    }
+    (some(:clockwise), some(_)) => {
+      two_steps_as_one(list, others, a, corner, b)
+      windings.opposites_cancel(halfway, clockwise, counterclockwise)
+      prove by_corner == straight
+    }
+    (some(:counterclockwise), some(_)) => {
+      two_steps_as_one(backed, others, a, corner, b)
+      meets_no_earlier(list, tables, others.size, a, b)
+      meets_no_earlier(backed, tables, others.size, a, b)
+      windings.opposites_cancel(list, counterclockwise, clockwise)
+      prove by_corner == straight
+    }
+  }
+}

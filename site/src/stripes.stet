@@ -1,0 +1,114 @@
+// How windings are read off the floor. A stripe runs from each table to the wall, straight away
+// from the door, and a path gains a winding whenever it crosses one. Stripes laid like this never
+// meet, and a straight line from the door crosses none of them.
+import ./floor { Point, Table, cross, door }
+import ./windings { Turn, Winding, Windings, has_nothing_to_cancel, with_winding }
+
+part lemmas/stripes
+
+// Whether `point` is clockwise of the table, as seen from the door.
+pub fn is_past(table: Table, point: Point) -> Bool { cross(door, table.center, point) > 0 }
+
+// Tables are listed clockwise from the door, which is the order in which a step meets their
+// stripes.
+pub fn are_in_order(tables: [Table]) -> Bool {
+  claim result == in_order(tables)
+
+  for later, table in tables {
+    if table.center.y == 0 { return false }
+    if not tables[..later].all(earlier => is_past(earlier, table.center)) { return false }
+  }
+
+  true
+}
+
+pub spec fn in_order(tables: [Table]) -> Bool {
+  every later in 0..tables.size {
+    tables[later].center.y > 0
+      and every earlier in 0..later { is_past(tables[earlier], tables[later].center) }
+  }
+}
+
+// Which way a straight step from `a` to `b` crosses the table's stripe, if it does.
+pub fn crossing(table: Table, a: Point, b: Point) -> Turn? {
+  match (is_past(table, a), is_past(table, b)) {
+    (false, true) if cross(table.center, a, b) > 0 => :clockwise
+    (true, false) if cross(table.center, a, b) < 0 => :counterclockwise
+    else => none
+  }
+}
+
+// Adds the windings of a straight step, in the order that it makes them.
+pub fn wind(edit windings: Windings, tables: [Table], a: Point, b: Point) {
+  claim windings.list == after_step((old windings).list, tables, a, b)
+
+  last = tables.last() else return
+  turn = crossing(last, a, b)
+  if turn == :counterclockwise {
+    windings.add(Winding { cloth: last.cloth, turn: :counterclockwise })
+  }
+
+  wind(edit windings, tables[..tables.size - 1], a, b)
+  if turn == :clockwise {
+    windings.add(Winding { cloth: last.cloth, turn: :clockwise })
+  }
+}
+
+// Whether the table's center is surely outside the triangle that a path sweeps when it cuts the
+// corner between `a` and `b`.
+pub fn is_outside(table: Table, a: Point, corner: Point, b: Point) -> Bool {
+  side = is_past(table, corner)
+  if is_past(table, a) == side and is_past(table, b) == side { return true }
+  center = table.center
+  (first, second, third) = (cross(center, a, corner), cross(center, corner, b), cross(center, b, a))
+  min(first, min(second, third)) < 0 < max(first, max(second, third))
+}
+
+pub spec fn after_step(list: [Winding], tables: [Table], a: Point, b: Point) -> [Winding] {
+  claim if has_nothing_to_cancel(list) { has_nothing_to_cancel(result) }
+
+  last = tables.last() else return list
+  others = tables[..tables.size - 1]
+  turn = crossing(last, a, b) else return after_step(list, others, a, b)
+  winding = Winding { cloth: last.cloth, turn }
+  match turn {
+    :clockwise => with_winding(after_step(list, others, a, b), winding)
+    :counterclockwise => after_step(with_winding(list, winding), others, a, b)
+  }
+}
+
+// The windings of a whole path, read afresh from its start.
+pub spec fn windings_of(path: [Point], tables: [Table]) -> [Winding] {
+  claim has_nothing_to_cancel(result)
+
+  if path.size < 2 { return [] }
+  before = windings_of(path[..path.size - 1], tables)
+  after_step(before, tables, path[path.size - 2], path[path.size - 1])
+}
+
+// This is why tightening is safe. Cutting a corner that has no table in it leaves a path's windings
+// just as they were, even if the corner lay across some stripes.
+pub proof fn cutting_keeps_windings(path: [Point], tables: [Table], at: Int) {
+  require in_order(tables) and 0 < at < path.size - 1
+  require every table in tables { is_outside(table, path[at - 1], path[at], path[at + 1]) }
+  claim windings_of(path[..at] + path[at + 1..], tables) == windings_of(path, tables)
+
+  cut = path[..at] + path[at + 1..]
+  shorter = path[..path.size - 1]
+  if at + 2 == path.size {
+    prove cut[..cut.size - 1] == path[..at] and shorter[..shorter.size - 1] == path[..at]
+    two_steps_as_one(windings_of(path[..at], tables), tables, path[at - 1], path[at], path[at + 1])
+  } else {
+    prove cut[..cut.size - 1] == shorter[..at] + shorter[at + 1..]
+    cutting_keeps_windings(shorter, tables, at)
+  }
+}
+
+pub proof fn straight_has_no_windings(tables: [Table], end: Point) {
+  claim after_step([], tables, door, end) == []
+
+  if tables.last() is some(last) {
+    prove crossing(last, door, end) is none
+    straight_has_no_windings(tables[..tables.size - 1], end)
+  }
+}
