@@ -1,4 +1,5 @@
 import ./floor { Across, Down, Point, Table }
+import ./line { Line }
 import ./windings { Cloth, Winding }
 
 pub fn cw(cloth: Cloth) -> Winding { Winding { cloth, turn: :clockwise } }
@@ -10,3 +11,9 @@ pub const two_tables: List<Table> = [
   Table { cloth: :jade, center: at(2000, 4000) },
   Table { cloth: :chili, center: at(-2000, 4000) },
 ]
+
+pub fn line_along(path: [Point]) -> Line {
+  var line = Line(two_tables)
+  for point in path { expect line.lead_to(point) }
+  line
+}

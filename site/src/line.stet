@@ -1,0 +1,92 @@
+// The path that the line takes from the door to the cart. Only this file can change it, and it
+// refuses any change that would pull the line through a table.
+import ./floor { Point, Table, door, is_open }
+import ./stripes { in_order, is_outside, windings_of }
+import ./windings { Windings }
+
+pub type Line {
+  pub readonly tables: List<Table>,
+  pub readonly points: List<Point>,
+  pub readonly windings: Windings,
+}
+  claim in_order(@tables)
+  claim @points.size >= 1 and @points[0] == door
+  claim every i in 1..@points.size { is_open(@tables, @points[i - 1], @points[i]) }
+  // The list that's kept is always the one that the line on the floor spells out.
+  claim @windings.list == windings_of(@points, @tables)
+
+pub fn Line.new(take tables: List<Table>) -> Line {
+  require stripes.are_in_order(tables)
+
+  Line { tables, points: [door], windings: Windings() }
+}
+
+pub fn Line.end(self) -> Point { @points[@points.size - 1] }
+
+pub fn Line.is_straight(self) -> Bool {
+  claim result == (@points == [door, @end()])
+  claim if result { @windings.list.is_empty() }
+
+  proof stripes.straight_has_no_windings(@tables, @end())
+  @points.size == 2
+}
+
+// Draws the cart's end on to `point`, unless a table is in the way. Nothing else changes the
+// windings.
+pub fn Line.lead_to(edit self, point: Point) -> Bool {
+  claim result == is_open(old @tables, old @end(), point)
+  claim if result { @points == old @points + [point] } else { identical(self, old self) }
+  claim @tables == old @tables
+
+  from = @end()
+  if not is_open(@tables, from, point) { return false }
+  stripes.wind(edit @windings, @tables, from, point)
+  @points.push(point)
+  true
+}
+
+// Whether two lines are the same tangle, however tight each one is.
+pub spec fn are_wound_alike(a: Line, b: Line) -> Bool {
+  a.tables == b.tables and a.end() == b.end() and a.windings.list == b.windings.list
+}
+
+pub fn Line.cut_corner(edit self, at: Int) {
+  require 0 < at < @points.size - 1
+  claim are_wound_alike(self, old self)
+
+  (before, after) = (@points[at - 1], @points[at + 1])
+  if not is_open(@tables, before, after) { return }
+  if not holds_no_table(@tables, before, @points[at], after) { return }
+  proof stripes.cutting_keeps_windings(@points, @tables, at)
+  _ = @points.remove(at)
+}
+
+// Puts a new corner just before the point that's now at `at`.
+pub fn Line.add_corner(edit self, at: Int, corner: Point) {
+  require 0 < at < @points.size
+  claim are_wound_alike(self, old self)
+
+  if not can_bend(@tables, @points[at - 1], corner, @points[at]) { return }
+  @points.insert(at, corner)
+  proof stripes.cutting_keeps_windings(@points, @tables, at)
+}
+
+pub fn Line.move_corner(edit self, at: Int, corner: Point) {
+  require 0 < at < @points.size - 1
+  claim are_wound_alike(self, old self)
+
+  (before, after) = (@points[at - 1], @points[at + 1])
+  if not holds_no_table(@tables, before, @points[at], after) { return }
+  if not can_bend(@tables, before, corner, after) { return }
+  proof stripes.cutting_keeps_windings(@points, @tables, at)
+  @points[at] = corner
+  proof stripes.cutting_keeps_windings(@points, @tables, at)
+}
+
+fn can_bend(tables: [Table], a: Point, corner: Point, b: Point) -> Bool {
+  is_open(tables, a, corner) and is_open(tables, corner, b) and holds_no_table(tables, a, corner, b)
+}
+
+fn holds_no_table(tables: [Table], a: Point, corner: Point, b: Point) -> Bool {
+  tables.all(table => is_outside(table, a, corner, b))
+}

@@ -1,0 +1,35 @@
+import ./helpers { at, cw, line_along }
+
+test "the line isn't led through a table" {
+  var line = line_along([at(0, 4000)])
+  expect not line.lead_to(at(4000, 4000))
+  expect line.end() == at(0, 4000) and line.is_straight()
+}
+
+test "an empty corner is cut" {
+  var line = line_along([at(500, 2000), at(0, 4000)])
+  expect not line.is_straight()
+  line.cut_corner(1)
+  expect line.is_straight()
+}
+
+test "no change hops the line over a table, even to open floor on its other side" {
+  wound = line_along([at(6000, 4000), at(0, 7000)])
+  expect wound.windings.list == [cw(:jade)]
+  var line = copy wound
+  line.cut_corner(1)
+  line.move_corner(1, at(0, 4000))
+  expect line == wound
+
+  var straight = line_along([at(0, 7000)])
+  straight.add_corner(1, at(6000, 4000))
+  expect straight.is_straight()
+}
+
+test "a corner can be added and moved on open floor, but not onto a table" {
+  var line = line_along([at(0, 7000)])
+  line.add_corner(1, at(500, 4000))
+  line.move_corner(1, at(1000, 4000))
+  line.move_corner(1, at(1500, 4000))
+  expect line.points == [door, at(1000, 4000), at(0, 7000)]
+}
