@@ -1,0 +1,117 @@
+// How the line shuffles tight. This file only proposes small changes, and the Line refuses any that
+// would pass through a table.
+import math { tau }
+import ./floor { Point, Table, Vector, distance, door, is_open }
+import ./line { Line, are_wound_alike }
+
+// A wound line has a corner at least this often, so that it can bend smoothly.
+const longest_stretch = 600.0
+const shortest_bend = 520.0
+
+// People stand this far from a table's center, and each further lap stands outside the last.
+const first_lap = 900.0
+const lap_width = 420.0
+const widest_lap = 1500.0
+
+// Toward the cart, a lap narrows by this much at each corner, so that it meets a cart that's
+// hugging the table.
+const taper = 110.0
+
+// A corner that moves less than this has settled.
+const settled = 6.0
+
+// Lets each corner shuffle one step toward its neighbors.
+pub fn tighten(edit line: Line) {
+  claim are_wound_alike(line, old line)
+
+  if is_free(line) {
+    straighten(edit line)
+  } else {
+    space_corners(edit line)
+    hug_tables(edit line)
+  }
+}
+
+// Draws the line after the cart, without leaving a corner at each place where the cart has been.
+pub fn follow(edit line: Line, cart: Point) -> Bool {
+  if not line.lead_to(cart) { return false }
+  if line.points.size > 2 { line.cut_corner(line.points.size - 2) }
+  true
+}
+
+// Whether nothing but slack keeps the line from running straight.
+pub fn is_free(line: Line) -> Bool {
+  line.windings.list.is_empty() and is_open(line.tables, door, line.end())
+}
+
+fn straighten(edit line: Line) {
+  claim are_wound_alike(line, old line)
+
+  var at = 1
+  while at < line.points.size - 1 {
+    middle = Point.nearest(between(line, at - 1, at + 1))
+    if distance(middle, line.points[at]) < settled {
+      line.cut_corner(at)
+    } else {
+      line.move_corner(at, middle)
+    }
+
+    at += 1
+  }
+}
+
+fn space_corners(edit line: Line) {
+  claim are_wound_alike(line, old line)
+
+  var at = 1
+  while at < line.points.size {
+    before = line.points[at - 1]
+    if distance(before, line.points[at]) > longest_stretch {
+      line.add_corner(at, Point.nearest(between(line, at - 1, at)))
+    } else if at + 1 < line.points.size and distance(before, line.points[at + 1]) < shortest_bend {
+      line.cut_corner(at)
+    }
+
+    at += 1
+  }
+}
+
+fn hug_tables(edit line: Line) {
+  claim are_wound_alike(line, old line)
+
+  var laps = List.filled(line.tables.size, 0.0)
+  last = line.points.size - 1
+  for at in 1..last {
+    var place = between(line, at - 1, at + 1)
+    for i, table in line.tables {
+      laps[i] += laps_round(table, line.points[at - 1], line.points[at])
+      narrowed = distance(table.center, line.end()) + taper * F64(last - at)
+      place = standing_back(place, table, min(lap_radius(laps[i]), narrowed))
+    }
+
+    line.move_corner(at, Point.nearest(place))
+  }
+}
+
+fn between(line: Line, first: Int, second: Int) -> Vector {
+  line.points[first].vector().mix(line.points[second].vector(), 0.5)
+}
+
+fn laps_round(table: Table, a: Point, b: Point) -> F64 {
+  (from, to) = (a.vector() - table.center.vector(), b.vector() - table.center.vector())
+  from.cross(to).atan2(from.dot(to)) / tau
+}
+
+// Just walking up to a table's side takes a quarter of a lap.
+fn lap_radius(laps: F64) -> F64 {
+  (first_lap + (laps.abs() - 0.25) * lap_width).clamp(first_lap, widest_lap)
+}
+
+fn standing_back(place: Vector, table: Table, radius: F64) -> Vector {
+  away = place - table.center.vector()
+  if away.length() >= radius {
+    place
+  } else {
+    table.center.vector() + away.normalize_or_zero() * radius
+  }
+}
