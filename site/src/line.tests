@@ -1,4 +1,5 @@
-import ./helpers { at, cw, line_along }
+import ./helpers { at, line_along }
+import ./windings { cw }
 
 test "the line isn't led through a table" {
   var line = line_along([at(0, 4000)])

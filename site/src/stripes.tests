@@ -1,4 +1,5 @@
-import ./helpers { at, ccw, cw, two_tables }
+import ./helpers { at, two_tables }
+import ./windings { ccw, cw }
 
 fn read(path: [Point]) -> List<Winding> {
   var found = Windings()

@@ -1,6 +1,7 @@
 import random
 import vectors { vec2 }
-import ./helpers { at, cw, line_along }
+import ./helpers { at, line_along }
+import ./windings { cw }
 
 fn tightened(take line: Line) -> Line {
   for _ in 0..300 { tighten(edit line) }

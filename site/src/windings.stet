@@ -19,6 +19,9 @@ pub table Turn.opposite(self) -> Turn {
 
 pub data Winding { cloth: Cloth, turn: Turn }
 
+pub fn cw(cloth: Cloth) -> Winding { Winding { cloth, turn: :clockwise } }
+pub fn ccw(cloth: Cloth) -> Winding { Winding { cloth, turn: :counterclockwise } }
+
 pub fn Winding.undoes(self, other: Winding) -> Bool {
   @cloth == other.cloth and @turn == other.turn.opposite()
 }

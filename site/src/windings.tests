@@ -1,5 +1,3 @@
-import ./helpers { ccw, cw }
-
 fn left_of(added: [Winding]) -> List<Winding> {
   var windings = Windings()
   for winding in added { windings.add(winding) }
