@@ -5,7 +5,7 @@ import ./tightening { tighten }
 import ./windings { Cloth, Winding }
 
 // Both sides of every table have to be in sight of the door, and so does the cart's start.
-pub data Room { tables: List<Table>, start: Point }
+pub data Room { tables: List<Table>, start: Point, tea_route: List<Point> }
 
 fn at(x: Int, y: Int) -> Point { Point { x, y } }
 fn laid(cloth: Cloth, x: Int, y: Int) -> Table { Table { cloth, center: at(x, y) } }
@@ -13,11 +13,13 @@ fn laid(cloth: Cloth, x: Int, y: Int) -> Table { Table { cloth, center: at(x, y)
 pub const two_tables = Room {
   tables: [laid(:jade, 2700, 4000), laid(:chili, -2700, 4000)],
   start: at(-1300, 1300),
+  tea_route: [at(0, 6600), at(5300, 6600), at(5300, 1400), at(0, 1400)],
 }
 
 pub const three_tables = Room {
   tables: [laid(:jade, 3700, 3000), laid(:ginger, 0, 5200), laid(:chili, -3700, 3000)],
   start: at(-3300, 6500),
+  tea_route: [at(1800, 7000), at(1800, 2000), at(-1800, 2000), at(-1800, 7000)],
 }
 
 pub const four_tables = Room {
@@ -26,6 +28,9 @@ pub const four_tables = Room {
     laid(:chili, -3900, 2200),
   ],
   start: at(-5400, 6300),
+  tea_route: [
+    at(0, 7300), at(0, 1000), at(2200, 1000), at(2200, 3700), at(4500, 4200), at(4500, 7300),
+  ],
 }
 
 pub const five_tables = Room {
@@ -34,6 +39,7 @@ pub const five_tables = Room {
     laid(:ginger, -2900, 5700), laid(:chili, -4400, 2200),
   ],
   start: at(-5600, 5600),
+  tea_route: [at(2300, 1100), at(2300, 3500), at(0, 6000), at(-2300, 3500), at(-2300, 1100)],
 }
 
 const berth = 760.0
