@@ -97,6 +97,11 @@ pub fn Cart.bounce_off_room(edit self, tables: [Table]) -> F64 {
   max(hit, @rebound(vec2(0.0, -1.0), @position.y + radius - F64(depth)))
 }
 
+// Stops the cart from getting any further along `way` than it was at `from`.
+pub fn Cart.hold_back(edit self, from: Vector, way: Vector) {
+  _ = @rebound(-way, (@position - from).dot(way))
+}
+
 fn Cart.rebound(edit self, outward: Vector, overlap: F64) -> F64 {
   if overlap <= 0.0 { return 0.0 }
   hit = max(-@velocity.dot(outward), 0.0)

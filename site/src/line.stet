@@ -1,6 +1,6 @@
 // The path that the line takes from the door to the cart. Only this file can change it, and it
 // refuses any change that would pull the line through a table.
-import ./floor { Point, Table, door, is_open }
+import ./floor { Point, Table, distance, door, is_open }
 import ./stripes { in_order, is_outside, windings_of }
 import ./windings { Windings }
 
@@ -22,6 +22,12 @@ pub fn Line.new(take tables: List<Table>) -> Line {
 }
 
 pub fn Line.end(self) -> Point { @points[@points.size - 1] }
+
+pub fn Line.length(self) -> Int {
+  var length = 0.0
+  for i in 1..@points.size { length += distance(@points[i - 1], @points[i]) }
+  length.to_int_clamped()
+}
 
 pub fn Line.is_straight(self) -> Bool {
   claim result == (@points == [door, @end()])

@@ -8,12 +8,6 @@ fn tightened(take line: Line) -> Line {
   line
 }
 
-fn length_of(line: Line) -> F64 {
-  var length = 0.0
-  for i in 1..line.points.size { length += distance(line.points[i - 1], line.points[i]) }
-  length
-}
-
 // This adds up angles, so it owes nothing to the stripes.
 fn total_laps(line: Line, table: Table) -> F64 {
   var laps = 0.0
@@ -33,7 +27,7 @@ test "a wound line comes to rest against its table" {
   expect line.windings.list == [cw(:jade)]
 
   // Two tangents of 4,381 mm and an arc of 1,199 mm go round a circle of 900 mm.
-  expect length_of(line).is_near(9961.0, 150.0)
+  expect F64(line.length()).is_near(9961.0, 150.0)
 }
 
 test "a line that only brushes a table has no windings, but isn't straight" {

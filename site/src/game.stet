@@ -1,0 +1,123 @@
+// One lunch, from the first push to the last dumpling. It moves in fixed ticks, so the same pushes
+// always play out the same way.
+import vectors { vec2 }
+import ./cart { Cart, angle_of }
+import ./floor { Point, Vector }
+import ./line { Line }
+import ./lunches { Lunch }
+import ./queue { Queue }
+import ./tea { TeaRound }
+import ./tightening { follow, tighten }
+
+pub const ticks_per_second = 60
+pub const closing_time: Int = 10 * 60 * ticks_per_second
+
+const room_per_customer = 600
+
+// The line stretches by this much at most, and then it holds the cart back.
+const spare_length = 20_000
+
+// A touch that's slower than this isn't a bump, and one scrape isn't counted over and over.
+const bump_speed = 900.0
+const bump_ticks = 45
+const serving_ticks = 6
+
+pub type Phase = waiting | unwinding | serving | served | closed
+
+pub fn Phase.is_won(self) -> Bool { self is :serving | :served }
+
+pub type Game {
+  pub readonly line: Line,
+  pub readonly queue: Queue,
+  pub readonly cart: Cart,
+  pub readonly tea: TeaRound,
+  pub readonly phase: Phase = :waiting,
+  // The room's own time, and the part of it that the player has spent unwinding.
+  pub readonly ticks: Int = 0,
+  pub readonly clock: Int = 0,
+  pub readonly bumps: Int = 0,
+  shaken_until: Int = 0,
+  longest_line: Int,
+}
+  // Nobody is served until the line runs straight.
+  claim if @queue.served != 0 { @phase.is_won() }
+  claim if @phase.is_won() { @line.is_straight() }
+
+pub fn Game.new(lunch: Lunch) -> Game {
+  line = lunch.room.tangle(lunch.tangle)
+  Game {
+    line,
+    queue: Queue(line.length() / room_per_customer, line.length()),
+    cart: Cart(line.end().vector(), angle_of(way_out(line))),
+    tea: TeaRound(lunch.room.tea_route, lunch.drinkers),
+    longest_line: line.length() + spare_length,
+  }
+}
+
+pub fn in_seconds(ticks: Int) -> F64 { F64(ticks) / F64(ticks_per_second) }
+
+pub fn Game.is_shaken(self) -> Bool { @ticks < @shaken_until }
+
+pub fn Game.is_stretched(self) -> Bool { @line.length() >= @longest_line }
+
+pub fn Game.tick(edit self, push: Vector) {
+  claim @queue.served + @queue.waiting.size == old (@queue.served + @queue.waiting.size)
+  claim if old @phase == :unwinding { (@phase == :serving) == @line.is_straight() }
+
+  @ticks += 1
+  if @phase == :waiting and push.length() > 0.0 { @phase = :unwinding }
+  match @phase {
+    :unwinding => @unwind(push)
+    :serving => @serve()
+    :waiting | :served | :closed => return
+  }
+}
+
+fn Game.unwind(edit self, push: Vector) {
+  require @phase == :unwinding
+
+  @clock += 1
+  var rolled = copy @cart
+  if @drive(edit rolled, push) > bump_speed and not @is_shaken() {
+    @bumps += 1
+    @shaken_until = @ticks + bump_ticks
+  }
+
+  if follow(edit @line, Point.nearest(rolled.position)) { @cart = rolled }
+  tighten(edit @line)
+  @queue.shuffle(@line.length())
+  if @line.is_straight() { @phase = :serving } else if @clock >= closing_time { @phase = :closed }
+}
+
+// Returns the speed of the hardest hit. The tables come last, so that the tea line can't shove the
+// cart into one.
+fn Game.drive(self, edit rolled: Cart, push: Vector) -> F64 {
+  from = rolled.position
+  rolled.roll(push, in_seconds(1))
+  if @is_stretched() { rolled.hold_back(from, way_out(@line)) }
+
+  seconds = in_seconds(@ticks)
+  var hit = rolled.bounce_off(@tea.cart_at(seconds).position, tea.cart_radius)
+  for drinker in @tea.drinkers_at(seconds) {
+    hit = max(hit, rolled.bounce_off(drinker.position, tea.drinker_radius))
+  }
+
+  max(hit, rolled.bounce_off_room(@line.tables))
+}
+
+// The direction in which the cart would make the line longer.
+fn way_out(line: Line) -> Vector {
+  (line.end().vector() - line.points[line.points.size - 2].vector()).normalize_or_zero()
+}
+
+fn Game.serve(edit self) {
+  require @phase == :serving
+
+  // People hurry once there's food in sight.
+  for _ in 0..3 { @queue.shuffle(0) }
+  if @queue.waiting.is_empty() {
+    @phase = :served
+  } else if @ticks % serving_ticks == 0 {
+    @queue.serve_next()
+  }
+}

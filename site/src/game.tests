@@ -1,0 +1,70 @@
+import random
+import ./cart { direction }
+import ./helpers { at, unwound }
+import ./lunches { menu }
+import ./rooms { Room }
+
+const no_push = vec2(0.0, 0.0)
+
+fn pushed(take game: Game, push: Vector, ticks: Int) -> Game {
+  for _ in 0..ticks { game.tick(push) }
+  game
+}
+
+test "the clock waits for the first push" {
+  idle = pushed(Game(menu[0]), no_push, 30)
+  expect idle.phase == :waiting and idle.clock == 0
+  expect pushed(pushed(idle, vec2(1.0, 0.0), 1), no_push, 9).clock == 10
+}
+
+test "every lunch can be unwound by driving, and then everyone is served" {
+  start = Game(menu[each(0..6)])
+  won = unwound(start)
+  expect won.phase == :serving and won.queue.served == 0
+  done = pushed(won, no_push, 15 * ticks_per_second)
+  expect done.phase == :served and done.clock == won.clock
+  expect done.queue.served == start.queue.waiting.size
+}
+
+test "hitting a wall is one bump, however long the cart leans on it" {
+  expect pushed(Game(menu[0]), vec2(-1.0, 0.0), 300).bumps == 1
+}
+
+test "the tea line closes an aisle, and opens it again once it has gone by" {
+  // The drinkers are walking down the middle aisle, and the last is two seconds from the cart.
+  room = Room { ..rooms.two_tables, start: at(-1000, 4000) }
+  blocked = pushed(Game(Lunch { ..menu[0], room, drinkers: 17 }), vec2(1.0, -0.3), 60)
+  expect blocked.cart.position.x < -500.0 and blocked.bumps == 1
+  expect pushed(pushed(blocked, no_push, 240), vec2(1.0, -0.3), 60).cart.position.x > 500.0
+}
+
+test "driving the wrong way winds the line up until it holds the cart back" {
+  var game = Game(menu[0])
+  chili = game.line.tables[1].center.vector()
+  for _ in 0..30 * ticks_per_second {
+    inward = (chili - game.cart.position).normalize_or_zero()
+    game.tick(inward + inward.perpendicular())
+    expect game.line.length() < game.longest_line + 3000
+  }
+
+  expect game.is_stretched() and game.line.windings.list.size > 3
+  expect unwound(game).phase == :serving
+}
+
+test "wild driving never parts the cart from its line, or puts it on a table" {
+  seed = each(0..6)
+  var game = Game(menu[seed]), rng = random.new(seed)
+  for _ in 0..40 {
+    push = direction(rng.float() * 6.3)
+    for _ in 0..40 {
+      game.tick(push)
+      expect Point.nearest(game.cart.position) == game.line.end()
+      expect game.line.tables.all(table => floor.distance(table.center, game.line.end()) > 978.0)
+    }
+  }
+}
+
+test "the restaurant closes after ten minutes" {
+  late = pushed(pushed(Game(menu[0]), vec2(0.0, -1.0), 1), no_push, 35_998)
+  expect late.phase == :unwinding and pushed(late, no_push, 1).phase == :closed
+}
