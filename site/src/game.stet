@@ -8,6 +8,7 @@ import ./lunches { Lunch }
 import ./queue { Queue }
 import ./tea { TeaRound }
 import ./tightening { follow, tighten }
+import ./trail { Trail }
 
 pub const ticks_per_second = 60
 pub const closing_time: Int = 10 * 60 * ticks_per_second
@@ -21,6 +22,8 @@ const spare_length = 20_000
 const bump_speed = 900.0
 const bump_ticks = 45
 const serving_ticks = 6
+
+const street: List<Vector> = [vec2(0.0, -400.0), vec2(280.0, -680.0), vec2(1000.0, -680.0)]
 
 pub type Phase = waiting | unwinding | serving | served | closed
 
@@ -59,6 +62,11 @@ pub fn in_seconds(ticks: Int) -> F64 { F64(ticks) / F64(ticks_per_second) }
 pub fn Game.is_shaken(self) -> Bool { @ticks < @shaken_until }
 
 pub fn Game.is_stretched(self) -> Bool { @line.length() >= @longest_line }
+
+// Where the customers stand: back from the cart, out of the door and along the street.
+pub fn Game.queue_trail(self) -> Trail {
+  Trail(@line.points.reversed().map(point => point.vector()) + street)
+}
 
 pub fn Game.tick(edit self, push: Vector) {
   claim @queue.served + @queue.waiting.size == old (@queue.served + @queue.waiting.size)

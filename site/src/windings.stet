@@ -46,6 +46,12 @@ pub fn Windings.add(edit self, winding: Winding) {
   }
 }
 
+// The way to go round this table to undo a winding, if the last winding is round it.
+pub fn Windings.turn_to_undo(self, cloth: Cloth) -> Turn? {
+  last = try @list.last()
+  if last.cloth == cloth { last.turn.opposite() } else { none }
+}
+
 pub spec fn are_opposite(a: Winding, b: Winding) -> Bool { a.cloth == b.cloth and a.turn != b.turn }
 
 pub spec fn has_nothing_to_cancel(list: [Winding]) -> Bool {
