@@ -1,14 +1,22 @@
-import ./drawing/scene { Scene }
-import ./game { Game }
-import ./lunches { menu }
+import ./controls
+import ./play
+import ./rail { Rail }
+import ./receipt { Receipt }
+import ./stage { Stage }
+import ./wording { advice }
 
-var current = Game(menu[0])
+fn press(event: KeyEvent) {
+  if play.can_steer and controls.hold_key(event) { play.resume() }
+}
 
 view Page() {
-  <main class="dark">
-    <h1>"Unwinding the Lunch Line"</h1>
-    <svg viewBox="-6720 -1080 13440 9300" role="img" aria-label="The dining room">
-      <Scene shown={@current}/>
-    </svg>
+  <main class="dark" on.keydown={press(event)} on.keyup={controls.release_key(event)}>
+    <header><h1><small>"Unwinding the "</small>"Lunch Line"</h1></header>
+    <section class="room">
+      <Rail list={play.current.line.windings.list}/>
+      <Stage/>
+      <p class="advice" role="status">{advice(play.current)}</p>
+    </section>
+    <aside><Receipt/></aside>
   </main>
 }

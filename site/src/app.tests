@@ -1,4 +1,6 @@
-import test_tabs { css, open_tab }
+import test_tabs { css, open_tab, wait }
+import vectors { vec2 }
+import ./player { cart_position, drawn_line, figures, hold, point_at, position_of, unwind }
 
 with test_tabs
 
@@ -8,4 +10,76 @@ test "the first lunch is drawn with its tables, its customers and the tea line" 
   expect tab.texts(css(".customer")) == List.filled_by(33, i => "{i + 1}")
   expect tab.count(css(".drinker")) == 5
   expect tab.count(css(".arrows")) == 1 and tab.count(css(".cloth-chili .arrows.clockwise")) == 1
+}
+
+test "the rail lists the windings from the door, and the advice is to undo the last" {
+  tab = open_tab("/")
+  expect tab.texts(css(".rail li")) == ["Jade", "Chili"]
+  expect tab.attribute(css(".rail .cloth-jade"), "aria-label") == "clockwise round Jade"
+  expect tab.attribute(css(".rail .cloth-chili"), "aria-label") == "counterclockwise round Chili"
+  hold(tab, "down", 100ms)
+  expect tab.is_visible("Go clockwise round Chili, across its stripe.")
+}
+
+test "each key pushes its own way, and the cart stops some time after it's let go" {
+  (key, x, y) = each(("left", -1, 0), ("d", 1, 0), ("w", 0, -1), ("down", 0, 1))
+  tab = open_tab("/")
+  start = cart_position(tab)
+  hold(tab, key, 400ms)
+  wait(2s)
+  stop = cart_position(tab)
+  expect (stop - start).normalize_or_zero().dot(vec2(F64(x), F64(y))) > 0.999
+  wait(500ms)
+  expect cart_position(tab) == stop
+}
+
+test "the clock starts at the first push, and a wall is a bump" {
+  tab = open_tab("/")
+  wait(1s)
+  expect figures(tab) == ["2", "0:00.0", "0"]
+  hold(tab, "up", 1050ms)
+  expect figures(tab) == ["2", "0:01.0", "1"]
+}
+
+test "the cart comes to a held pointer, and ignores one that only hovers" {
+  tab = open_tab("/")
+  point_at(tab, vec2(-4000.0, 1300.0))
+  wait(500ms)
+  expect cart_position(tab) == vec2(-1300.0, 1300.0)
+  tab.pointer_down()
+  wait(4s)
+  tab.pointer_up()
+  point_at(tab, vec2(0.0, 5000.0))
+  wait(1s)
+  expect (cart_position(tab) - vec2(-4000.0, 1300.0)).length() < 100.0
+}
+
+test "pausing stops the clock and both carts, and a push carries on" {
+  tab = open_tab("/")
+  hold(tab, "left", 550ms)
+  tab.click("Pause")
+  before = (cart_position(tab), position_of(tab, ".tea-cart"))
+  wait(1s)
+  expect (cart_position(tab), position_of(tab, ".tea-cart")) == before
+  expect tab.is_visible("Paused") and figures(tab)[1] == "0:00.5"
+  hold(tab, "left", 520ms)
+  expect not tab.is_visible("Paused") and figures(tab)[1] == "0:01.0"
+}
+
+test "starting over lets go of a key that's still held" {
+  tab = open_tab("/")
+  tab.key_down("up")
+  wait(1s)
+  tab.click("Start over")
+  wait(500ms)
+  expect figures(tab) == ["2", "0:00.0", "0"] and cart_position(tab) == vec2(-1300.0, 1300.0)
+}
+
+test "once the line is unwound it's drawn straight, and everyone is served" {
+  tab = open_tab("/")
+  unwind(tab)
+  expect drawn_line(tab) == [vec2(0.0, 0.0), cart_position(tab)]
+  expect figures(tab)[0] == "0" and tab.count(css(".rail li")) == 0
+  wait(5s)
+  expect tab.is_visible("All 33 customers were served, in the order that they came.")
 }

@@ -1,0 +1,29 @@
+main {
+  /* The room is as wide as it can be while all of it stays in the window. */
+  --room-width: max(24rem, (100dvh - 8rem) * 13440 / 9300);
+  display: grid;
+  grid-template: "header room" auto "aside room" 1fr / 18.5rem minmax(0, var(--room-width));
+  justify-content: center;
+  gap: 0.75rem 1.5rem;
+  min-height: 100dvh;
+  max-width: none;
+  padding: 0.75rem 1.25rem;
+  background: radial-gradient(at 60% 0, #432321, var(--night) 70%);
+  color: var(--paper);
+}
+
+header { grid-area: header; display: flex; align-items: end; gap: 0.25rem }
+h1 { flex: 1; margin: 0; font-size: 2.3rem; line-height: 1; color: var(--gold) }
+h1 small { display: block; font: italic 1.1rem / 1.5 var(--font-heading); color: var(--paper) }
+aside { grid-area: aside; display: flex; flex-direction: column; gap: 1rem }
+.room { grid-area: room }
+
+.advice {
+  display: grid;
+  place-content: center;
+  min-height: 3.25rem;
+  max-width: none;
+  margin: 0;
+  text-align: center;
+  font: 1.2rem / 1.25 var(--font-heading);
+}

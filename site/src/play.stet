@@ -1,0 +1,54 @@
+// The lunch that's being played.
+import ./controls
+import ./frames { Ticker }
+import ./game { Game }
+import ./lunches { Lunch, menu }
+
+pub var lunch: Lunch = menu[0]
+pub var current = Game(menu[0])
+pub var is_paused = false
+
+pub live can_steer = @current.phase is :waiting | :unwinding
+
+pub fn start(take chosen: Lunch) {
+  @current = Game(chosen)
+  @lunch = chosen
+  @is_paused = false
+  controls.release_all()
+}
+
+pub fn start_over() { start(@lunch) }
+
+pub fn pause() {
+  @is_paused = @current.phase == :unwinding
+  controls.release_all()
+}
+
+pub fn resume() { @is_paused = false }
+
+pub fn toggle_pause() {
+  if @is_paused { resume() } else { pause() }
+}
+
+task run_game {
+  run while not @is_paused
+
+  var ticker = Ticker(await Window.next_frame())
+  loop {
+    now = await Window.next_frame()
+    for _ in 0..ticker.ticks_due(now) { tick() }
+  }
+}
+
+fn tick() {
+  push = controls.push_on(@current.cart.position)
+  @current.tick(push)
+}
+
+// A key that's let go in another window is never reported, so leaving lets go of everything.
+task pause_when_left {
+  loop {
+    await Window.wait_for(["blur"])
+    pause()
+  }
+}

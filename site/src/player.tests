@@ -1,0 +1,64 @@
+// The eyes and hands that page tests play with.
+import test_tabs { BrowserTab, css, role, wait }
+import vectors { vec2 }
+import ./floor { Vector }
+import ./trail { Trail }
+
+pub fn figures(tab: BrowserTab) -> List<Text> { tab.texts(css(".receipt dd")) }
+
+fn read_pair(text: Str) -> Vector {
+  [x, y] = text.words().list().filter_map(word => word.to_float()) else panic("that isn't a pair")
+  vec2(x, y)
+}
+
+// A transform begins "translate(X Y)".
+pub fn position_of(tab: BrowserTab, selector: Str) -> Vector {
+  transform = tab.attribute(css(selector), "transform") else panic("there's no transform")
+  read_pair(transform.cut(')').0.replace("translate(", ""))
+}
+
+pub fn cart_position(tab: BrowserTab) -> Vector { position_of(tab, ".cart") }
+
+pub fn hold(tab: BrowserTab, key: Str, time: Duration) {
+  tab.key_down(key)
+  wait(time)
+  tab.key_up(key)
+}
+
+pub fn point_at(tab: BrowserTab, place: Vector) {
+  tab.point_at(role(:img, "The dining room"), place.x, place.y)
+}
+
+// The corners of the line as it's drawn, from the door to the cart.
+pub fn drawn_line(tab: BrowserTab) -> List<Vector> {
+  path = tab.attribute(css(".ribbon"), "d") else panic("there's no line")
+  path.split('L').list().map(read_pair)
+}
+
+// Steers the cart back along its line with the arrow keys, until the line is straight.
+pub fn unwind(tab: BrowserTab) {
+  tab.set_frame_rate(10)
+  for _ in 0..600 {
+    if tab.count(css(".ribbon.straight")) == 1 { return }
+    target = Trail(drawn_line(tab).reversed()).pose_at(800.0).position
+    keys = keys_along((target - cart_position(tab)).normalize_or_zero())
+    for key in keys { tab.key_down(key) }
+    wait(100ms)
+    for key in keys { tab.key_up(key) }
+  }
+
+  panic("the line isn't straight after a minute")
+}
+
+fn keys_along(way: Vector) -> List<Text> {
+  var keys = List<Text>()
+  if way.x.abs() > 0.38 {
+    keys.push(if way.x < 0.0 { "left" } else { "right" })
+  }
+
+  if way.y.abs() > 0.38 {
+    keys.push(if way.y < 0.0 { "up" } else { "down" })
+  }
+
+  keys
+}

@@ -1,0 +1,37 @@
+.rail { display: flex; align-items: center; gap: 0.6rem; height: 2.75rem }
+.rail-end { display: flex; align-items: center; gap: 0.3rem; color: var(--gold); font-weight: 600 }
+
+ol {
+  flex: 1;
+  display: flex;
+  gap: 0.3rem;
+  height: 2rem;
+  margin: 0;
+  padding: 0 0.5rem;
+  list-style: none;
+  overflow: auto hidden;
+  scrollbar-width: thin;
+  container-type: inline-size;
+  background: linear-gradient(var(--gold), var(--gold)) center / 100% 2px no-repeat;
+}
+
+li { display: flex; margin: 0 }
+
+.tag {
+  display: inline-flex;
+  align-items: center;
+  gap: 0.3rem;
+  height: 2rem;
+  padding: 0 0.55rem;
+  border-radius: 1rem;
+  background: var(--cloth);
+  color: #fff;
+  font-weight: 700;
+}
+
+/* A crowded rail keeps only the names nearest the cart, which are the next to be undone. */
+li:nth-last-child(n + 7) .name { display: none }
+
+@container (width < 44rem) {
+  li:nth-last-child(n + 4) .name { display: none }
+}

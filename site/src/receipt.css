@@ -1,0 +1,28 @@
+.receipt {
+  display: grid;
+  gap: 0.6rem;
+  padding: 0.9rem 1rem 1.4rem;
+  border-radius: 6px 6px 0 0;
+  background: var(--paper);
+  color: #3a2218;
+  /* This tears off the bottom edge. */
+  mask: conic-gradient(from -45deg at bottom, #000 90deg, #0000 0) 50% / 14px 100%;
+}
+
+h2 { margin: 0; font: 700 1.45rem / 1.1 var(--font-heading); color: #8c1f1a }
+.note { margin: 0; line-height: 1.35 }
+
+dl {
+  display: grid;
+  grid-template-columns: 1fr 1.3fr 1fr;
+  gap: 0;
+  margin: 0;
+  padding: 0.5rem 0;
+  border-block: 1px dashed #b79c74;
+  text-align: center;
+}
+
+dl div { display: block }
+dt { font-size: 0.7rem; letter-spacing: 0.08em; text-transform: uppercase; color: #75573f }
+dd { margin: 0; font-size: 1.5rem; font-weight: 700; line-height: 1.2; font-variant-numeric: tabular-nums }
+.buttons { display: grid; grid-template-columns: 1fr 1fr; gap: 0.4rem }

@@ -1,0 +1,50 @@
+// The picture of the room, which is also where the pointer pushes the cart.
+import vectors { vec2 }
+import ./controls
+import ./drawing/scene { Scene }
+import ./drawing/svg { moved, path_through }
+import ./floor { Vector }
+import ./play
+
+// The picture takes in the walls and the street.
+const corner: Vector = vec2(-6720.0, -1080.0)
+const size: Vector = vec2(13440.0, 9300.0)
+
+fn place_of(event: PointerEvent) -> Vector {
+  corner + vec2(event.x, event.y) * (size.x / event.width)
+}
+
+fn take_hold(event: PointerEvent) {
+  if event.button != 0 or not play.can_steer { return }
+  controls.hold_pointer(event.id, place_of(event))
+  play.resume()
+}
+
+pub view Stage() {
+  <div class="stage">
+    <svg
+      viewBox="{corner.x} {corner.y} {size.x} {size.y}"
+      role="img"
+      aria-label="The dining room"
+      class.steerable={play.can_steer}
+      on.pointerdown={take_hold(event)}
+      on.pointermove={controls.move_pointer(event.id, place_of(event))}
+      on.pointerup={controls.release_pointer(event.id)}
+      on.pointercancel={controls.release_pointer(event.id)}
+      on.contextmenu={event.prevent_default()}
+    >
+      <Scene shown={play.current}/>
+      if play.can_steer and controls.grip is some(grip) {
+        <Tug from={play.current.cart.position} to={grip.place}/>
+      }
+    </svg>
+    if play.is_paused {
+      <p class="curtain"><strong>"Paused"</strong>"Push the cart to carry on."</p>
+    }
+    if play.current.phase == :closed { <p class="curtain"><strong>"Closed"</strong></p> }
+  </div>
+}
+
+view Tug(from: Vector, to: Vector) {
+  <g class="tug"><path d={path_through([from, to])}/><circle r="170" transform={moved(to)}/></g>
+}

@@ -1,0 +1,33 @@
+// What the page says about a game.
+import ./game { Game, ticks_per_second }
+import ./tightening { is_free }
+import ./windings { Winding }
+
+// Tenths are rounded down, as a stopwatch does.
+pub fn clock_text(ticks: Int) -> Text {
+  tenths = ticks * 10 / ticks_per_second
+  "{tenths / 600}:{(tenths / 10 % 60).zero_pad(2)}.{tenths % 10}"
+}
+
+expect clock_text(0) == "0:00.0" and clock_text(3599) == "0:59.9" and clock_text(3906) == "1:05.1"
+
+pub fn winding_text(winding: Winding) -> Text { "{winding.turn.name} round {winding.cloth.title}" }
+
+pub fn advice(game: Game) -> Text {
+  match game.phase {
+    :waiting => "Hold the arrow keys, or press and hold on the floor, to push the red cart."
+    :unwinding => next_move(game)
+    :serving => "The line runs straight. Dumplings for everyone!"
+    :served => "All {game.queue.served} customers were served, in the order that they came."
+    :closed => "Ten minutes have gone, and so has lunchtime. Start over for a fresh batch."
+  }
+}
+
+fn next_move(game: Game) -> Text {
+  if is_free(game.line) { return "Nothing's in the way. The line is pulling straight…" }
+  last = game.line.windings.list.last()
+    else return "No windings left! Move to where the door can see the cart."
+
+  warning = if game.is_stretched() { "The line can't stretch any further. " } else { "" }
+  "{warning}Go {last.turn.opposite().name} round {last.cloth.title}, across its stripe."
+}
