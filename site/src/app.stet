@@ -1,4 +1,5 @@
 import ./controls
+import ./menu_board { MenuBoard }
 import ./play
 import ./rail { Rail }
 import ./receipt { Receipt }
@@ -17,6 +18,6 @@ view Page() {
       <Stage/>
       <p class="advice" role="status">{advice(play.current)}</p>
     </section>
-    <aside><Receipt/></aside>
+    <aside><Receipt/><MenuBoard/></aside>
   </main>
 }

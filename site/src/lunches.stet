@@ -1,8 +1,16 @@
 // The puzzles. Each has a room, a line of tea drinkers, and the windings that it starts with.
+import random
 import ./rooms { Room }
-import ./windings { Winding, ccw, cw }
+import ./windings { Winding, Windings, ccw, cw }
 
-pub data Lunch { title: Text, note: Text, room: Room, drinkers: Size, tangle: List<Winding> }
+pub data Lunch {
+  title: Text,
+  note: Text,
+  room: Room,
+  drinkers: Size,
+  par_seconds: Int,
+  tangle: List<Winding>,
+}
 
 pub const menu: List<Lunch> = [
   Lunch {
@@ -10,6 +18,7 @@ pub const menu: List<Lunch> = [
     note: "Push the cart back along its own line, and the loops fall away behind it.",
     room: rooms.two_tables,
     drinkers: 5,
+    par_seconds: 15,
     tangle: [cw(:jade), ccw(:chili)],
   },
   Lunch {
@@ -17,6 +26,7 @@ pub const menu: List<Lunch> = [
     note: "The line goes twice round Jade, so you'll have to go twice round it too.",
     room: rooms.three_tables,
     drinkers: 6,
+    par_seconds: 22,
     tangle: [cw(:jade), cw(:jade), cw(:ginger), ccw(:chili)],
   },
   Lunch {
@@ -24,6 +34,7 @@ pub const menu: List<Lunch> = [
     note: "Each table is wound once each way, and yet nothing cancels. Opposites have to be neighbors.",
     room: rooms.two_tables,
     drinkers: 10,
+    par_seconds: 30,
     tangle: [cw(:jade), cw(:chili), ccw(:jade), ccw(:chili)],
   },
   Lunch {
@@ -31,6 +42,7 @@ pub const menu: List<Lunch> = [
     note: "The cart is heavy. Start each turn early, and let it swing.",
     room: rooms.four_tables,
     drinkers: 9,
+    par_seconds: 40,
     tangle: [ccw(:chili), cw(:jade), ccw(:plum), ccw(:plum), ccw(:ginger)],
   },
   Lunch {
@@ -38,6 +50,7 @@ pub const menu: List<Lunch> = [
     note: "Everything comes back to Indigo, in the middle.",
     room: rooms.five_tables,
     drinkers: 9,
+    par_seconds: 45,
     tangle: [
       cw(:indigo), ccw(:jade), ccw(:indigo), cw(:plum), cw(:chili), cw(:indigo), cw(:ginger),
     ],
@@ -47,9 +60,39 @@ pub const menu: List<Lunch> = [
     note: "It's bad luck to cut a noodle, so this one has to come out whole.",
     room: rooms.five_tables,
     drinkers: 12,
+    par_seconds: 75,
     tangle: [
       ccw(:chili), ccw(:chili), cw(:ginger), cw(:indigo), cw(:jade), ccw(:plum), ccw(:jade),
       ccw(:indigo), cw(:plum), ccw(:ginger),
     ],
   },
 ]
+
+pub const surprise_title = "Chef's Surprise"
+
+pub fn surprise(seed: Int) -> Lunch {
+  var rng = random.new(seed)
+  room = [rooms.three_tables, rooms.four_tables, rooms.five_tables][rng.below(3)]
+  count = room.tables.size + rng.between(1, 3)
+  var tangle = Windings()
+  while tangle.list.size < count {
+    cloth = room.tables[rng.below(room.tables.size)].cloth
+
+    // A third lap of one table would be hard to make out.
+    if tangle.list.count(winding => winding.cloth == cloth) == 2 { continue }
+    tangle.add(if rng.chance(0.5) { cw(cloth) } else { ccw(cloth) })
+  }
+
+  Lunch {
+    title: surprise_title,
+    note: "The chef ties a fresh tangle each time that you order this.",
+    room,
+    drinkers: rng.between(6, 11),
+    par_seconds: 8 * count,
+    tangle: tangle.list,
+  }
+}
+
+pub fn lunch_after(title: Str) -> Lunch? {
+  menu.get((try menu.find_where(lunch => lunch.title == title)) + 1)
+}

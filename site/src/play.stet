@@ -1,13 +1,16 @@
 // The lunch that's being played.
+import storage
 import ./controls
 import ./frames { Ticker }
 import ./game { Game }
 import ./lunches { Lunch, menu }
+import ./scores { Score, Scores }
 
 pub var lunch: Lunch = menu[0]
 pub var current = Game(menu[0])
 pub var is_paused = false
 
+pub live saved = storage.slot("scores", Scores {})
 pub live can_steer = @current.phase is :waiting | :unwinding
 
 pub fn start(take chosen: Lunch) {
@@ -18,6 +21,12 @@ pub fn start(take chosen: Lunch) {
 }
 
 pub fn start_over() { start(@lunch) }
+
+pub fn start_surprise() { start(lunches.surprise(Random.below(1_000_000_000))) }
+
+pub fn start_next() {
+  if lunches.lunch_after(@lunch.title) is some(next) { start(next) } else { start_surprise() }
+}
 
 pub fn pause() {
   @is_paused = @current.phase == :unwinding
@@ -42,7 +51,14 @@ task run_game {
 
 fn tick() {
   push = controls.push_on(@current.cart.position)
+  was_won = @current.phase.is_won()
   @current.tick(push)
+  if @current.phase.is_won() and not was_won { save_score() }
+}
+
+fn save_score() {
+  (title, score) = (@lunch.title, Score.of(@current))
+  @saved.change(it => it.record(title, score))
 }
 
 // A key that's let go in another window is never reported, so leaving lets go of everything.

@@ -9,15 +9,16 @@ ol {
   margin: 0;
   padding: 0 0.5rem;
   list-style: none;
-  overflow: auto hidden;
-  scrollbar-width: thin;
-  container-type: inline-size;
+  min-width: 0;
   background: linear-gradient(var(--gold), var(--gold)) center / 100% 2px no-repeat;
 }
 
-li { display: flex; margin: 0 }
+/* If they run out of room, the tags nearest the door slide under each other. */
+li { display: flex; min-width: 0; margin: 0 }
+li:nth-last-child(-n + 2) { flex: none }
 
 .tag {
+  flex: none;
   display: inline-flex;
   align-items: center;
   gap: 0.3rem;
@@ -30,8 +31,8 @@ li { display: flex; margin: 0 }
 }
 
 /* A crowded rail keeps only the names nearest the cart, which are the next to be undone. */
-li:nth-last-child(n + 7) .name { display: none }
+li:nth-last-child(n + 8) .name { display: none }
 
-@container (width < 44rem) {
+@media (max-width: 1200px) {
   li:nth-last-child(n + 4) .name { display: none }
 }

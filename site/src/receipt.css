@@ -6,7 +6,7 @@
   background: var(--paper);
   color: #3a2218;
   /* This tears off the bottom edge. */
-  mask: conic-gradient(from -45deg at bottom, #000 90deg, #0000 0) 50% / 14px 100%;
+  mask: conic-gradient(from -45deg at bottom, #000 90deg, #0000 0) 50% / 14px calc(100% + 2px) repeat-x;
 }
 
 h2 { margin: 0; font: 700 1.45rem / 1.1 var(--font-heading); color: #8c1f1a }
@@ -26,3 +26,9 @@ dl div { display: block }
 dt { font-size: 0.7rem; letter-spacing: 0.08em; text-transform: uppercase; color: #75573f }
 dd { margin: 0; font-size: 1.5rem; font-weight: 700; line-height: 1.2; font-variant-numeric: tabular-nums }
 .buttons { display: grid; grid-template-columns: 1fr 1fr; gap: 0.4rem }
+button { background: #eddcb9 }
+button:not(:disabled):hover { background: #e4cd9f }
+
+ul { margin: 0; padding: 0; list-style: none }
+li { display: flex; align-items: center; gap: 0.5rem; margin: 0 }
+li.met { font-weight: 700 }

@@ -1,6 +1,8 @@
 // The slip of paper that says which lunch this is, and how it's going.
 import icons { Icon }
+import ./menu_board { Star }
 import ./play
+import ./scores { Goal, Score }
 import ./wording { clock_text }
 
 pub view Receipt() {
@@ -12,15 +14,39 @@ pub view Receipt() {
       <div><dt>"Time"</dt><dd>{clock_text(play.current.clock)}</dd></div>
       <div><dt>"Bumps"</dt><dd>"{play.current.bumps}"</dd></div>
     </dl>
+    <ul>
+      for goal in Goal.all { <GoalRow goal={goal}/> }
+    </ul>
     <div class="buttons">
-      <button disabled={play.current.phase != :unwinding} on.click={play.toggle_pause()}>
-        if play.is_paused {
-          <Icon name={icons.play}/>"Resume"
-        } else {
-          <Icon name={icons.pause}/>"Pause"
-        }
-      </button>
+      if play.current.phase.is_won() {
+        <button autofocus on.click={play.start_next()}>
+          "Next lunch"<Icon name={icons.arrow_right}/>
+        </button>
+      } else {
+        <PauseButton/>
+      }
       <button on.click={play.start_over()}><Icon name={icons.undo_2}/>"Start over"</button>
     </div>
   </section>
+}
+
+view GoalRow(goal: Goal) {
+  live is_met = play.current.phase.is_won() and Score.of(play.current).meets(goal, play.lunch)
+
+  <li class.met={@is_met}>
+    <Star is_earned={@is_met}/>
+    if @is_met { <span class="sr-only">"Earned: "</span> }
+    match goal {
+      :served => "Straighten the line"
+      :quick => "Take under {play.lunch.par_seconds} seconds"
+      :careful => "Don't bump anything"
+    }
+  </li>
+}
+
+view PauseButton() {
+  <button disabled={play.current.phase != :unwinding} on.click={play.toggle_pause()}>
+    <Icon name={if play.is_paused { icons.play } else { icons.pause }}/>
+    if play.is_paused { "Resume" } else { "Pause" }
+  </button>
 }

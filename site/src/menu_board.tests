@@ -1,0 +1,43 @@
+import test_tabs { css, open_tab }
+import ./player { figures, hold, unwind }
+
+with test_tabs
+
+test "choosing a lunch in the middle of another starts it afresh" {
+  tab = open_tab("/")
+  hold(tab, "up", 1s)
+  tab.click(css("nav .title", text: "The Pretzel"))
+  expect tab.texts(css(".rail li")) == ["Jade", "Chili", "Jade", "Chili"]
+  expect figures(tab) == ["4", "0:00.0", "0"] and tab.is_visible("Take under 30 seconds")
+}
+
+test "a win earns the stars that it should, which outlast a reload" {
+  tab = open_tab("/")
+  hold(tab, "up", 1s)
+  unwind(tab)
+  time = figures(tab)[1]
+  expect tab.texts(css(".met")) == ["Earned: Straighten the line", "Earned: Take under 15 seconds"]
+  tab.click("Next lunch")
+  expect tab.texts(css(".receipt h2")) == ["Second Helping"] and tab.count(css(".met")) == 0
+  tab.reload()
+  expect tab.texts(css("nav small")) == [time] and tab.count(css("nav .earned")) == 2
+}
+
+test "a surprise stays the same when it's started over, and changes when it's ordered again" {
+  tab = open_tab("/")
+  tab.click("Chef's Surprise")
+  first = tab.attribute(css(".ribbon"), "d")
+  tab.click("Start over")
+  expect tab.attribute(css(".ribbon"), "d") == first
+  tab.click(css("nav .title", text: "Chef's Surprise"))
+  expect tab.attribute(css(".ribbon"), "d") != first
+}
+
+test "lunch is still served if the scores can't be read or saved" {
+  tab = open_tab("/")
+  tab.store(:local, "scores", "soy sauce")
+  tab.set_storage_full(true)
+  unwind(tab)
+  test_tabs.wait(5s)
+  expect tab.is_visible("All 33 customers were served, in the order that they came.")
+}
