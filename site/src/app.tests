@@ -7,7 +7,7 @@ with test_tabs
 test "the first lunch is drawn with its tables, its customers and the tea line" {
   tab = open_tab("/")
   expect tab.texts(css(".table")) == ["Jade", "Chili"]
-  expect tab.texts(css(".customer")) == List.filled_by(33, i => "{i + 1}")
+  expect tab.texts(css(".customer")).reversed() == List.filled_by(33, i => "{i + 1}")
   expect tab.count(css(".drinker")) == 5
   expect tab.count(css(".arrows")) == 1 and tab.count(css(".cloth-chili .arrows.clockwise")) == 1
 }
@@ -18,7 +18,7 @@ test "the rail lists the windings from the door, and the advice is to undo the l
   expect tab.attribute(css(".rail .cloth-jade"), "aria-label") == "clockwise round Jade"
   expect tab.attribute(css(".rail .cloth-chili"), "aria-label") == "counterclockwise round Chili"
   hold(tab, "down", 100ms)
-  expect tab.is_visible("Go clockwise round Chili, across its stripe.")
+  expect tab.is_visible("Go clockwise round Chili, across its stripe and no other.")
 }
 
 test "each key pushes its own way, and the cart stops some time after it's let go" {

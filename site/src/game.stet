@@ -14,6 +14,7 @@ pub const ticks_per_second = 60
 pub const closing_time: Int = 10 * 60 * ticks_per_second
 
 const room_per_customer = 600
+const most_customers = 99
 
 // The line stretches by this much at most, and then it holds the cart back.
 const spare_length = 20_000
@@ -50,7 +51,7 @@ pub fn Game.new(lunch: Lunch) -> Game {
   line = lunch.room.tangle(lunch.tangle)
   Game {
     line,
-    queue: Queue(line.length() / room_per_customer, line.length()),
+    queue: Queue(min(line.length() / room_per_customer, most_customers), line.length()),
     cart: Cart(line.end().vector(), angle_of(way_out(line))),
     tea: TeaRound(lunch.room.tea_route, lunch.drinkers),
     longest_line: line.length() + spare_length,

@@ -1,5 +1,6 @@
 import ./game { Game }
 import ./helpers { unwound }
+import ./tightening { tighten }
 
 test "each lunch's line starts with just the windings on the menu, and ends at the cart" {
   for lunch in menu {
@@ -21,3 +22,11 @@ test "a surprise can be unwound by driving" {
 
 expect lunch_after("Figure Eight") == menu[1]
 expect lunch_after("Long Life Noodle") is none and lunch_after(surprise_title) is none
+
+test "a line that's left alone comes to rest" {
+  var line = Game(menu[each(0..6)]).line
+  for _ in 0..1200 { tighten(edit line) }
+  resting = copy line
+  tighten(edit line)
+  expect line == resting
+}

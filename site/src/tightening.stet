@@ -9,7 +9,7 @@ const longest_stretch = 600.0
 const shortest_bend = 520.0
 
 // People stand this far from a table's center, and each further lap stands outside the last.
-const first_lap = 900.0
+const first_lap = 820.0
 const lap_width = 420.0
 const widest_lap = 1500.0
 
@@ -19,6 +19,9 @@ const taper = 110.0
 
 // A corner that moves less than this has settled.
 const settled = 6.0
+
+// A corner that leans on a table takes no step shorter than this, or it would creep round forever.
+const creep = 12.0
 
 // Lets each corner shuffle one step toward its neighbors.
 pub fn tighten(edit line: Line) {
@@ -79,17 +82,21 @@ fn space_corners(edit line: Line) {
 fn hug_tables(edit line: Line) {
   claim are_wound_alike(line, old line)
 
-  var laps = List.filled(line.tables.size, 0.0)
+  var radii = List.filled(line.tables.size, first_lap)
   last = line.points.size - 1
   for at in 1..last {
-    var place = between(line, at - 1, at + 1)
+    middle = between(line, at - 1, at + 1)
+    var place = middle
     for i, table in line.tables {
-      laps[i] += laps_round(table, line.points[at - 1], line.points[at])
+      lap = part_of_lap(table, radii[i], line.points[at - 1], line.points[at])
+      radii[i] = min(radii[i] + lap * lap_width, widest_lap)
       narrowed = distance(table.center, line.end()) + taper * F64(last - at)
-      place = standing_back(place, table, min(lap_radius(laps[i]), narrowed))
+      place = standing_back(place, table, min(radii[i], narrowed))
     }
 
-    line.move_corner(at, Point.nearest(place))
+    corner = Point.nearest(place)
+    is_resting = place != middle and distance(corner, line.points[at]) < creep
+    if not is_resting { line.move_corner(at, corner) }
   }
 }
 
@@ -97,14 +104,12 @@ fn between(line: Line, first: Int, second: Int) -> Vector {
   line.points[first].vector().mix(line.points[second].vector(), 0.5)
 }
 
-fn laps_round(table: Table, a: Point, b: Point) -> F64 {
-  (from, to) = (a.vector() - table.center.vector(), b.vector() - table.center.vector())
-  from.cross(to).atan2(from.dot(to)) / tau
-}
-
-// Just walking up to a table's side takes a quarter of a lap.
-fn lap_radius(laps: F64) -> F64 {
-  (first_lap + (laps.abs() - 0.25) * lap_width).clamp(first_lap, widest_lap)
+// The part of a lap that a step takes up, if it's beside the table. This fades with distance, since
+// a sharp limit would make the line tremble.
+fn part_of_lap(table: Table, radius: F64, a: Point, b: Point) -> F64 {
+  gap = (distance(table.center, a) + distance(table.center, b)) / 2.0 - radius
+  closeness = (1.0 - gap / lap_width).clamp(0.0, 1.0)
+  closeness * distance(a, b) / (tau * radius)
 }
 
 fn standing_back(place: Vector, table: Table, radius: F64) -> Vector {

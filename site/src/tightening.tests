@@ -8,6 +8,11 @@ fn tightened(take line: Line) -> Line {
   line
 }
 
+fn laps_round(table: Table, a: Point, b: Point) -> F64 {
+  (from, to) = (a.vector() - table.center.vector(), b.vector() - table.center.vector())
+  from.cross(to).atan2(from.dot(to)) / tau
+}
+
 // This adds up angles, so it owes nothing to the stripes.
 fn total_laps(line: Line, table: Table) -> F64 {
   var laps = 0.0

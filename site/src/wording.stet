@@ -29,5 +29,5 @@ fn next_move(game: Game) -> Text {
     else return "No windings left! Move to where the door can see the cart."
 
   warning = if game.is_stretched() { "The line can't stretch any further. " } else { "" }
-  "{warning}Go {last.turn.opposite().name} round {last.cloth.title}, across its stripe."
+  "{warning}Go {last.turn.opposite().name} round {last.cloth.title}, across its stripe and no other."
 }

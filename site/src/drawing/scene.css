@@ -3,3 +3,4 @@ path { fill: none; stroke-linecap: round; stroke-linejoin: round }
 .ribbon.straight { stroke: #ffc93c; stroke-width: 300 }
 .tea-route { stroke: var(--tea); opacity: 0.3; stroke-width: 50; stroke-dasharray: 0 190 }
 .tea-ribbon { stroke: var(--tea); opacity: 0.3; stroke-width: 540 }
+.way-back { stroke: #ffc93c; opacity: 0.5; stroke-width: 600 }

@@ -23,10 +23,15 @@ pub view Scene(shown: Game) {
 
 view LunchLine(shown: Game) {
   live trail = shown.queue_trail()
+  live length = shown.line.length()
   live ribbon = path_through(shown.line.points.map(point => point.vector()))
+  live way_back = List.filled_by(25, i => @trail.pose_at(F64(min(i * 150, @length))).position)
 
   <path class="ribbon" class.straight={shown.phase.is_won()} d={@ribbon}/>
-  for customer in shown.queue.waiting {
+  if not shown.phase.is_won() { <path class="way-back" d={path_through(@way_back)}/> }
+
+  // The front of the line is drawn last, so that it's on top where the line crosses itself.
+  for customer in shown.queue.waiting.reversed() {
     <Customer ticket={customer.ticket} pose={@trail.pose_at(F64(customer.behind_cart))}/>
   }
 }
