@@ -18,12 +18,14 @@ h1 small { display: block; font: italic 1.1rem / 1.5 var(--font-heading); color:
 aside { grid-area: aside; display: flex; flex-direction: column; gap: 1rem }
 .room { grid-area: room }
 
-.advice {
-  display: grid;
-  place-content: center;
-  min-height: 3.25rem;
-  max-width: none;
-  margin: 0;
-  text-align: center;
-  font: 1.2rem / 1.25 var(--font-heading);
+.caption {
+  display: flex;
+  flex-wrap: wrap;
+  align-items: center;
+  justify-content: center;
+  gap: 0.4rem 0.75rem;
+  min-height: 3.5rem;
+  padding-top: 0.4rem;
 }
+
+.caption p { margin: 0; max-width: none; text-align: center; font: 1.2rem / 1.25 var(--font-heading) }

@@ -9,6 +9,7 @@ import ./queue { Queue }
 import ./tea { TeaRound }
 import ./tightening { follow, tighten }
 import ./trail { Trail }
+import ./windings { Winding }
 
 pub const ticks_per_second = 60
 pub const closing_time: Int = 10 * 60 * ticks_per_second
@@ -30,6 +31,9 @@ pub type Phase = waiting | unwinding | serving | served | closed
 
 pub fn Phase.is_won(self) -> Bool { self is :serving | :served }
 
+// The moment when a winding met its opposite, and where the cart was.
+pub data Undoing { winding: Winding, clock: Int, ticks: Int, place: Vector }
+
 pub type Game {
   pub readonly line: Line,
   pub readonly queue: Queue,
@@ -40,6 +44,7 @@ pub type Game {
   pub readonly ticks: Int = 0,
   pub readonly clock: Int = 0,
   pub readonly bumps: Int = 0,
+  pub readonly undoings: List<Undoing> = [],
   shaken_until: Int = 0,
   longest_line: Int,
 }
@@ -69,12 +74,17 @@ pub fn Game.queue_trail(self) -> Trail {
   Trail(@line.points.reversed().map(point => point.vector()) + street)
 }
 
+// Whether a tick with this push would be on the player's clock.
+pub fn Game.is_timing(self, push: Vector) -> Bool {
+  @phase == :unwinding or (@phase == :waiting and push.length() > 0.0)
+}
+
 pub fn Game.tick(edit self, push: Vector) {
   claim @queue.served + @queue.waiting.size == old (@queue.served + @queue.waiting.size)
   claim if old @phase == :unwinding { (@phase == :serving) == @line.is_straight() }
 
   @ticks += 1
-  if @phase == :waiting and push.length() > 0.0 { @phase = :unwinding }
+  if @is_timing(push) { @phase = :unwinding }
   match @phase {
     :unwinding => @unwind(push)
     :serving => @serve()
@@ -92,7 +102,12 @@ fn Game.unwind(edit self, push: Vector) {
     @shaken_until = @ticks + bump_ticks
   }
 
+  before = copy @line.windings
   if follow(edit @line, Point.nearest(rolled.position)) { @cart = rolled }
+  for winding in @line.windings.undone_since(before) {
+    @undoings.push(Undoing { winding, clock: @clock, ticks: @ticks, place: @cart.position })
+  }
+
   tighten(edit @line)
   @queue.shuffle(@line.length())
   if @line.is_straight() { @phase = :serving } else if @clock >= closing_time { @phase = :closed }

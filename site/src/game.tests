@@ -68,3 +68,8 @@ test "the restaurant closes after ten minutes" {
   late = pushed(pushed(Game(menu[0]), vec2(0.0, -1.0), 1), no_push, 35_998)
   expect late.phase == :unwinding and pushed(late, no_push, 1).phase == :closed
 }
+
+test "a tangle comes undone from the cart's end to the door's" {
+  undone = unwound(Game(menu[1])).undoings.map(undoing => undoing.winding)
+  expect undone == menu[1].tangle.reversed()
+}

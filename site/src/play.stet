@@ -4,10 +4,13 @@ import ./controls
 import ./frames { Ticker }
 import ./game { Game }
 import ./lunches { Lunch, menu }
+import ./recording { Recording }
+import ./replay
 import ./scores { Score, Scores }
 
 pub var lunch: Lunch = menu[0]
 pub var current = Game(menu[0])
+pub var recording = Recording()
 pub var is_paused = false
 
 pub live saved = storage.slot("scores", Scores {})
@@ -16,8 +19,10 @@ pub live can_steer = @current.phase is :waiting | :unwinding
 pub fn start(take chosen: Lunch) {
   @current = Game(chosen)
   @lunch = chosen
+  @recording = Recording()
   @is_paused = false
   controls.release_all()
+  replay.close()
 }
 
 pub fn start_over() { start(@lunch) }
@@ -40,7 +45,7 @@ pub fn toggle_pause() {
 }
 
 task run_game {
-  run while not @is_paused
+  run while not @is_paused and not replay.is_open
 
   var ticker = Ticker(await Window.next_frame())
   loop {
@@ -52,7 +57,7 @@ task run_game {
 fn tick() {
   push = controls.push_on(@current.cart.position)
   was_won = @current.phase.is_won()
-  @current.tick(push)
+  @recording.record_tick(edit @current, push)
   if @current.phase.is_won() and not was_won { save_score() }
 }
 

@@ -18,13 +18,7 @@ pub view Receipt() {
       for goal in Goal.all { <GoalRow goal={goal}/> }
     </ul>
     <div class="buttons">
-      if play.current.phase.is_won() {
-        <button autofocus on.click={play.start_next()}>
-          "Next lunch"<Icon name={icons.arrow_right}/>
-        </button>
-      } else {
-        <PauseButton/>
-      }
+      <PauseButton/>
       <button on.click={play.start_over()}><Icon name={icons.undo_2}/>"Start over"</button>
     </div>
   </section>

@@ -5,6 +5,7 @@ import ./drawing/scene { Scene }
 import ./drawing/svg { moved, path_through }
 import ./floor { Vector }
 import ./play
+import ./replay
 
 // The picture takes in the walls and the street.
 const corner: Vector = vec2(-6720.0, -1080.0)
@@ -33,7 +34,7 @@ pub view Stage() {
       on.pointercancel={controls.release_pointer(event.id)}
       on.contextmenu={event.prevent_default()}
     >
-      <Scene shown={play.current}/>
+      <Scene shown={replay.shown}/>
       if play.can_steer and controls.grip is some(grip) {
         <Tug from={play.current.cart.position} to={grip.place}/>
       }

@@ -46,6 +46,13 @@ pub fn Windings.add(edit self, winding: Winding) {
   }
 }
 
+// The windings that have come off the end since `earlier`, in the order that they did.
+pub fn Windings.undone_since(self, earlier: Windings) -> List<Winding> {
+  var kept = 0
+  while kept < earlier.list.size and @list.get(kept) == earlier.list[kept] { kept += 1 }
+  earlier.list[kept..].reversed()
+}
+
 // The way to go round this table to undo a winding, if the last winding is round it.
 pub fn Windings.turn_to_undo(self, cloth: Cloth) -> Turn? {
   last = try @list.last()

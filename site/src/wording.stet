@@ -31,3 +31,10 @@ fn next_move(game: Game) -> Text {
   warning = if game.is_stretched() { "The line can't stretch any further. " } else { "" }
   "{warning}Go {last.turn.opposite().name} round {last.cloth.title}, across its stripe and no other."
 }
+
+pub fn commentary(game: Game) -> Text {
+  if game.phase.is_won() { return "And the line runs straight." }
+  left = game.line.windings.list.size.with_noun("winding", "windings")
+  latest = game.undoings.last() else return "The line has {left}."
+  "The winding {winding_text(latest.winding)} met its opposite. {left} to go."
+}

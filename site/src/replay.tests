@@ -1,0 +1,50 @@
+import test_tabs { BrowserTab, becomes_true, css, open_tab, wait }
+import vectors { vec2 }
+import ./player { cart_position, drawn_line, figures, unwind }
+
+with test_tabs
+
+fn open_replay() -> BrowserTab {
+  tab = open_tab("/")
+  expect not tab.is_visible("Watch the replay")
+  unwind(tab)
+  tab.click("Watch the replay")
+  tab
+}
+
+fn says_soon(tab: BrowserTab, words: Str) -> Bool { becomes_true(10s, () => tab.is_visible(words)) }
+
+test "the replay shows each winding coming undone, and ends where the game did" {
+  tab = open_replay()
+  expect tab.texts(css(".replay .tag")) == ["Chili", "Jade"]
+  expect tab.is_visible("The line has 2 windings.") and cart_position(tab) == vec2(-1300.0, 1300.0)
+  expect says_soon(
+    tab,
+    "The winding counterclockwise round Chili met its opposite. 1 winding to go.",
+  )
+  expect tab.texts(css(".rail li")) == ["Jade"] and tab.texts(css(".done .tag")) == ["Chili"]
+  expect says_soon(tab, "The winding clockwise round Jade met its opposite. 0 windings to go.")
+  expect says_soon(tab, "And the line runs straight.") and tab.is_visible("Play the replay")
+  ending = drawn_line(tab)
+  tab.click("Play the replay")
+  expect tab.is_visible("The line has 2 windings.")
+  tab.click("Close the replay")
+  expect drawn_line(tab) == ending and tab.is_focused("Watch the replay")
+}
+
+test "the replay can be scrubbed, sent to one winding, and left for the next lunch" {
+  tab = open_replay()
+  tab.type("Replay time", "60")
+  still = cart_position(tab)
+  wait(1s)
+  expect cart_position(tab) == still and still != vec2(-1300.0, 1300.0)
+
+  tab.click(css(".replay .cloth-jade"))
+  expect tab.texts(css(".rail li")) == ["Jade"]
+  wait(1500ms)
+  expect tab.count(css(".rail li")) == 0
+
+  tab.click("Next lunch")
+  wait(500ms)
+  expect tab.count(css(".replay")) == 0 and figures(tab) == ["4", "0:00.0", "0"]
+}

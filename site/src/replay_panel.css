@@ -1,0 +1,20 @@
+.replay { display: grid; gap: 0.5rem }
+header, .transport { display: flex; align-items: center; gap: 0.6rem }
+h2 { flex: 1; margin: 0; font: italic 1.1rem var(--font-heading); color: var(--gold) }
+input { flex: 1; min-width: 0 }
+
+ol {
+  display: grid;
+  grid-template-columns: 1fr 1fr;
+  max-height: 13rem;
+  margin: 0;
+  padding: 0;
+  list-style: none;
+  overflow: hidden auto;
+}
+
+li { margin: 0; opacity: 0.6 }
+li.done { opacity: 1 }
+li button { display: flex; align-items: center; justify-content: space-between; width: 100%; padding: 0.25rem; border-radius: 1.25rem }
+li button:hover { background: #ffffff18 }
+small { padding-right: 0.3rem; color: inherit; font-variant-numeric: tabular-nums }

@@ -1,0 +1,46 @@
+// The replay's controls, and its list of the moments when a winding came undone.
+import icons { Icon }
+import ./play
+import ./rail { Tag }
+import ./replay
+import ./wording { clock_text }
+
+pub view ReplayPanel() {
+  <section class="replay" aria-label="Replay">
+    <header>
+      <h2>"How it came undone"</h2>
+      <button class="ghost icon" aria-label="Close the replay" on.click={replay.close()}>
+        <Icon name={icons.x}/>
+      </button>
+    </header>
+    <div class="transport">
+      <button
+        class="primary icon"
+        autofocus
+        aria-label={if replay.is_playing { "Pause the replay" } else { "Play the replay" }}
+        on.click={replay.toggle()}
+      >
+        <Icon name={if replay.is_playing { icons.pause } else { icons.play }}/>
+      </button>
+      <input
+        type="range"
+        aria-label="Replay time"
+        aria-valuetext={clock_text(replay.clock)}
+        min="0"
+        max={play.recording.length()}
+        value={replay.clock}
+        on.input={replay.seek(value)}
+      />
+    </div>
+    <ol>
+      for i, undoing in play.current.undoings key i {
+        <li class.done={undoing.clock <= replay.clock}>
+          <button class="plain" on.click={replay.show_undoing(undoing.clock)}>
+            <Tag winding={undoing.winding}/>
+            <small>{clock_text(undoing.clock)}</small>
+          </button>
+        </li>
+      }
+    </ol>
+  </section>
+}
