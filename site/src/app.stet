@@ -17,7 +17,7 @@ view Page() {
   <main class="dark" on.keydown={press(event)} on.keyup={controls.release_key(event)}>
     <header><h1><small>"Unwinding the "</small>"Lunch Line"</h1></header>
     <section class="room">
-      <Rail list={replay.shown.line.windings.list}/>
+      <Rail shown={replay.shown}/>
       <Stage/>
       <Caption/>
     </section>

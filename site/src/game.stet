@@ -67,6 +67,14 @@ pub fn in_seconds(ticks: Int) -> F64 { F64(ticks) / F64(ticks_per_second) }
 
 pub fn Game.is_shaken(self) -> Bool { @ticks < @shaken_until }
 
+// The winding that came undone in the last second, and how much of that second has gone. Effects go
+// by this, so that they slow down and scrub with the replay.
+pub fn Game.fresh_undoing(self) -> (Undoing, F64)? {
+  latest = try @undoings.last()
+  age = in_seconds(@ticks - latest.ticks)
+  if age < 1.0 { (latest, age) } else { none }
+}
+
 pub fn Game.is_stretched(self) -> Bool { @line.length() >= @longest_line }
 
 // Where the customers stand: back from the cart, out of the door and along the street.

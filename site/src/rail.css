@@ -1,17 +1,20 @@
-.rail { display: flex; align-items: center; gap: 0.6rem; height: 2.75rem }
-.rail-end { display: flex; align-items: center; gap: 0.3rem; color: var(--gold); font-weight: 600 }
+.rail { display: flex; align-items: center; height: 2.75rem }
+.rail-end { display: flex; align-items: center; gap: 0.3rem; padding: 0 0.4rem; color: var(--gold); font-weight: 600 }
 
-ol {
-  flex: 1;
+ol, .slack {
   display: flex;
   gap: 0.3rem;
   height: 2rem;
-  margin: 0;
-  padding: 0 0.5rem;
-  list-style: none;
   min-width: 0;
+  margin: 0;
+  padding: 0 0 0 0.3rem;
+  list-style: none;
   background: linear-gradient(var(--gold), var(--gold)) center / 100% 2px no-repeat;
 }
+
+.slack { flex: 1; overflow: hidden }
+.canceling { display: flex }
+.canceling .name { text-decoration: line-through }
 
 /* If they run out of room, the tags nearest the door slide under each other. */
 li { display: flex; min-width: 0; margin: 0 }

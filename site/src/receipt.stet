@@ -2,6 +2,7 @@
 import icons { Icon }
 import ./menu_board { Star }
 import ./play
+import ./replay
 import ./scores { Goal, Score }
 import ./wording { clock_text }
 
@@ -10,9 +11,9 @@ pub view Receipt() {
     <h2>{play.lunch.title}</h2>
     <p class="note">{play.lunch.note}</p>
     <dl>
-      <div><dt>"Windings"</dt><dd>"{play.current.line.windings.list.size}"</dd></div>
-      <div><dt>"Time"</dt><dd>{clock_text(play.current.clock)}</dd></div>
-      <div><dt>"Bumps"</dt><dd>"{play.current.bumps}"</dd></div>
+      <div><dt>"Windings"</dt><dd>"{replay.shown.line.windings.list.size}"</dd></div>
+      <div><dt>"Time"</dt><dd>{clock_text(replay.shown.clock)}</dd></div>
+      <div><dt>"Bumps"</dt><dd>"{replay.shown.bumps}"</dd></div>
     </dl>
     <ul>
       for goal in Goal.all { <GoalRow goal={goal}/> }

@@ -23,6 +23,8 @@ test "the replay shows each winding coming undone, and ends where the game did" 
     "The winding counterclockwise round Chili met its opposite. 1 winding to go.",
   )
   expect tab.texts(css(".rail li")) == ["Jade"] and tab.texts(css(".done .tag")) == ["Chili"]
+  expect tab.count(css(".canceling .cloth-chili")) == 2
+    and tab.count(css(".burst.cloth-chili")) == 1
   expect says_soon(tab, "The winding clockwise round Jade met its opposite. 0 windings to go.")
   expect says_soon(tab, "And the line runs straight.") and tab.is_visible("Play the replay")
   ending = drawn_line(tab)

@@ -1,10 +1,10 @@
 // The whole restaurant, as it is at one tick of a game.
-import ../game { Game, in_seconds }
+import ../game { Game, Undoing, in_seconds }
 import ../tea { TeaRound }
 import ./carts { DumplingCart, TeaCart }
 import ./people { Customer, TeaDrinker }
 import ./scenery { DiningTable, Floor, Stripe, Walls }
-import ./svg { path_through }
+import ./svg { moved, path_through }
 
 pub view Scene(shown: Game) {
   <Floor/>
@@ -19,6 +19,7 @@ pub view Scene(shown: Game) {
   <LunchLine shown={shown}/>
   <TeaLine round={shown.tea} seconds={in_seconds(shown.ticks)}/>
   <DumplingCart dumplings={shown.cart} is_shaken={shown.is_shaken()}/>
+  if shown.fresh_undoing() is some((undoing, age)) { <Burst undoing={undoing} age={age}/> }
 }
 
 view LunchLine(shown: Game) {
@@ -46,4 +47,18 @@ view TeaLine(round: TeaRound, seconds: F64) {
   />
   for i, pose in @drinkers key i { <TeaDrinker number={i} pose={pose}/> }
   <TeaCart pose={@leader}/>
+}
+
+view Burst(undoing: Undoing, age: F64) {
+  live reach = 500.0 + 1100.0 * age.sqrt()
+
+  <g
+    class="burst cloth-{undoing.winding.cloth.name}"
+    transform={moved(undoing.place)}
+    opacity={1.0 - age * age}
+  >
+    <circle r={@reach * 0.75} stroke-width={140.0 * (1.0 - age)}/>
+    <circle r={@reach} stroke-width="130" pathLength="14" stroke-dasharray="0.01 0.99"/>
+    <text class="upright" y={-500.0 - 300.0 * age}>"Undone!"</text>
+  </g>
 }
