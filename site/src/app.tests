@@ -80,6 +80,11 @@ test "once the line is unwound it's drawn straight, and everyone is served" {
   unwind(tab)
   expect drawn_line(tab) == [vec2(0.0, 0.0), cart_position(tab)]
   expect figures(tab)[0] == "0" and tab.count(css(".rail li")) == 0
-  wait(5s)
+  wait(1s)
+  tickets = tab.texts(css(".customer")).reversed()
+  served = tab.count(css(".diner"))
+  expect served > 0 and tickets == List.filled_by(33 - served, i => "{served + i + 1}")
+  wait(4s)
+  expect tab.count(css(".diner")) == 33
   expect tab.is_visible("All 33 customers were served, in the order that they came.")
 }

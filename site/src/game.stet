@@ -2,6 +2,7 @@
 // always play out the same way.
 import vectors { vec2 }
 import ./cart { Cart, angle_of }
+import ./diners { Diner }
 import ./floor { Point, Vector }
 import ./line { Line }
 import ./lunches { Lunch }
@@ -37,6 +38,7 @@ pub data Undoing { winding: Winding, clock: Int, ticks: Int, place: Vector }
 pub type Game {
   pub readonly line: Line,
   pub readonly queue: Queue,
+  pub readonly diners: List<Diner> = [],
   pub readonly cart: Cart,
   pub readonly tea: TeaRound,
   pub readonly phase: Phase = :waiting,
@@ -48,6 +50,8 @@ pub type Game {
   shaken_until: Int = 0,
   longest_line: Int,
 }
+  // Customers are served in the order of their tickets.
+  claim @diners.size == @queue.served and every i in 0..@diners.size { @diners[i].ticket == i + 1 }
   // Nobody is served until the line runs straight.
   claim if @queue.served != 0 { @phase.is_won() }
   claim if @phase.is_won() { @line.is_straight() }
@@ -92,6 +96,7 @@ pub fn Game.tick(edit self, push: Vector) {
   claim if old @phase == :unwinding { (@phase == :serving) == @line.is_straight() }
 
   @ticks += 1
+  for edit diner in @diners { diner.walk(@line.tables) }
   if @is_timing(push) { @phase = :unwinding }
   match @phase {
     :unwinding => @unwind(push)
@@ -150,6 +155,8 @@ fn Game.serve(edit self) {
   if @queue.waiting.is_empty() {
     @phase = :served
   } else if @ticks % serving_ticks == 0 {
+    counter = @queue_trail().pose_at(F64(queue.counter_gap))
     @queue.serve_next()
+    @diners.push(Diner { ticket: @queue.served, position: counter.position })
   }
 }

@@ -112,7 +112,7 @@ fn part_of_lap(table: Table, radius: F64, a: Point, b: Point) -> F64 {
   closeness * distance(a, b) / (tau * radius)
 }
 
-fn standing_back(place: Vector, table: Table, radius: F64) -> Vector {
+pub fn standing_back(place: Vector, table: Table, radius: F64) -> Vector {
   away = place - table.center.vector()
   if away.length() >= radius {
     place

@@ -1,5 +1,8 @@
 // Everyone's looks come from their number, so each can be followed by eye as the line moves.
+import math { pi }
+import ../floor { Vector }
 import ../trail { Pose }
+import ./carts { Dumpling }
 import ./svg { moved, turned }
 
 const skins: List<Literal> = ["#f7d5b5", "#e9b98c", "#c98f5f", "#f2c6a0", "#96603c"]
@@ -17,11 +20,21 @@ const hairstyles: List<Literal> = [
 
 pub view Customer(ticket: Int, pose: Pose) {
   <g class="customer" transform={moved(pose.position)}>
-    <Body hue={ticket * 137 % 360} heading={pose.heading}/>
+    <Body ticket={ticket} heading={pose.heading}/>
     <g class="upright">
       <Head number={ticket}/>
       <rect class="ticket" x="-105" y="75" width="210" height="145" rx="30"/>
       <text y="195">"{ticket}"</text>
+    </g>
+  </g>
+}
+
+pub view HappyDiner(ticket: Int, position: Vector) {
+  <g class="diner" transform={moved(position)}>
+    <g class="upright">
+      <Body ticket={ticket} heading={pi / 2.0}/>
+      <Head number={ticket}/>
+      <g transform="translate(0 150)"><Dumpling/></g>
     </g>
   </g>
 }
@@ -36,8 +49,14 @@ pub view TeaDrinker(number: Int, pose: Pose) {
   </g>
 }
 
-view Body(hue: Int, heading: F64) {
-  <ellipse class="body" rx="150" ry="205" fill="hsl({hue} 58% 62%)" transform={turned(heading)}/>
+view Body(ticket: Int, heading: F64) {
+  <ellipse
+    class="body"
+    rx="150"
+    ry="205"
+    fill="hsl({ticket * 137 % 360} 58% 62%)"
+    transform={turned(heading)}
+  />
 }
 
 view Head(number: Int) {

@@ -2,7 +2,7 @@
 import ../game { Game, Undoing, in_seconds }
 import ../tea { TeaRound }
 import ./carts { DumplingCart, TeaCart }
-import ./people { Customer, TeaDrinker }
+import ./people { Customer, HappyDiner, TeaDrinker }
 import ./scenery { DiningTable, Floor, Stripe, Walls }
 import ./svg { moved, path_through }
 
@@ -17,6 +17,9 @@ pub view Scene(shown: Game) {
   <Walls/>
   for table in shown.line.tables { <DiningTable table={table}/> }
   <LunchLine shown={shown}/>
+  for diner in shown.diners {
+    <HappyDiner ticket={diner.ticket} position={diner.position}/>
+  }
   <TeaLine round={shown.tea} seconds={in_seconds(shown.ticks)}/>
   <DumplingCart dumplings={shown.cart} is_shaken={shown.is_shaken()}/>
   if shown.fresh_undoing() is some((undoing, age)) { <Burst undoing={undoing} age={age}/> }
@@ -28,7 +31,12 @@ view LunchLine(shown: Game) {
   live ribbon = path_through(shown.line.points.map(point => point.vector()))
   live way_back = List.filled_by(25, i => @trail.pose_at(F64(min(i * 150, @length))).position)
 
-  <path class="ribbon" class.straight={shown.phase.is_won()} d={@ribbon}/>
+  <path
+    class="ribbon"
+    class.straight={shown.phase.is_won()}
+    class.empty={shown.queue.waiting.is_empty()}
+    d={@ribbon}
+  />
   if not shown.phase.is_won() { <path class="way-back" d={path_through(@way_back)}/> }
 
   // The front of the line is drawn last, so that it's on top where the line crosses itself.
