@@ -24,7 +24,9 @@ const spare_length = 20_000
 // A touch that's slower than this isn't a bump, and one scrape isn't counted over and over.
 const bump_speed = 900.0
 const bump_ticks = 45
+
 const serving_ticks = 6
+const full_braking_speed = 1000.0
 
 const street: List<Vector> = [vec2(0.0, -400.0), vec2(280.0, -680.0), vec2(1000.0, -680.0)]
 
@@ -97,6 +99,7 @@ pub fn Game.tick(edit self, push: Vector) {
 
   @ticks += 1
   for edit diner in @diners { diner.walk(@line.tables) }
+  if @phase.is_won() { @coast() }
   if @is_timing(push) { @phase = :unwinding }
   match @phase {
     :unwinding => @unwind(push)
@@ -145,6 +148,19 @@ fn Game.drive(self, edit rolled: Cart, push: Vector) -> F64 {
 // The direction in which the cart would make the line longer.
 fn way_out(line: Line) -> Vector {
   (line.end().vector() - line.points[line.points.size - 2].vector()).normalize_or_zero()
+}
+
+// Once serving has begun the cart brakes, and the tea cart can still nudge it aside, so long as
+// that leaves the line straight.
+fn Game.coast(edit self) {
+  var rolled = copy @cart, led = copy @line
+  _ = @drive(edit rolled, @cart.velocity / -full_braking_speed)
+  if follow(edit led, Point.nearest(rolled.position)) and led.is_straight() {
+    @cart = rolled
+    @line = led
+  } else {
+    @cart.velocity = vec2(0.0, 0.0)
+  }
 }
 
 fn Game.serve(edit self) {

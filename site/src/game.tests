@@ -73,3 +73,12 @@ test "a tangle comes undone from the cart's end to the door's" {
   undone = unwound(Game(menu[1])).undoings.map(undoing => undoing.winding)
   expect undone == menu[1].tangle.reversed()
 }
+
+test "the tea cart nudges a serving cart out of its way" {
+  room = Room { ..rooms.two_tables, start: at(-100, 3000) }
+  var game = unwound(Game(Lunch { ..menu[0], room, tangle: [] }))
+  for _ in 0..20 * ticks_per_second {
+    game.tick(no_push)
+    expect (game.tea.cart_at(in_seconds(game.ticks)).position - game.cart.position).length() > 750.0
+  }
+}

@@ -27,11 +27,12 @@ test "the replay shows each winding coming undone, and ends where the game did" 
     and tab.count(css(".burst.cloth-chili")) == 1
   expect says_soon(tab, "The winding clockwise round Jade met its opposite. 0 windings to go.")
   expect says_soon(tab, "And the line runs straight.") and tab.is_visible("Play the replay")
-  ending = drawn_line(tab)
+  expect drawn_line(tab) == [vec2(0.0, 0.0), cart_position(tab)]
+  ending = figures(tab)
   tab.click("Play the replay")
   expect tab.is_visible("The line has 2 windings.")
   tab.click("Close the replay")
-  expect drawn_line(tab) == ending and tab.is_focused("Watch the replay")
+  expect figures(tab) == ending and tab.is_focused("Watch the replay")
 }
 
 test "the replay can be scrubbed, sent to one winding, and left for the next lunch" {
