@@ -1,5 +1,7 @@
 import icons { Icon }
+import ./commands
 import ./controls
+import ./help { Help }
 import ./menu_board { MenuBoard }
 import ./play
 import ./rail { Rail }
@@ -9,13 +11,14 @@ import ./replay_panel { ReplayPanel }
 import ./stage { Stage }
 import ./wording { advice, commentary }
 
-fn press(event: KeyEvent) {
-  if play.can_steer and controls.hold_key(event) { play.resume() }
-}
-
 view Page() {
-  <main class="dark" on.keydown={press(event)} on.keyup={controls.release_key(event)}>
-    <header><h1><small>"Unwinding the "</small>"Lunch Line"</h1></header>
+  <main class="dark" on.keydown={commands.press(event)} on.keyup={controls.release_key(event)}>
+    <header>
+      <h1><small>"Unwinding the "</small>"Lunch Line"</h1>
+      <button class="ghost icon" aria-label="How to play" on.click={commands.open_help()}>
+        <Icon name={icons.circle_question_mark}/>
+      </button>
+    </header>
     <section class="room">
       <Rail shown={replay.shown}/>
       <Stage/>
@@ -25,6 +28,7 @@ view Page() {
       <Receipt/>
       if replay.is_open { <ReplayPanel/> } else { <MenuBoard/> }
     </aside>
+    if commands.shows_help { <Help on.close={commands.close_help()}/> }
   </main>
 }
 

@@ -88,3 +88,30 @@ test "once the line is unwound it's drawn straight, and everyone is served" {
   expect tab.count(css(".diner")) == 33
   expect tab.is_visible("All 33 customers were served, in the order that they came.")
 }
+
+test "the help pauses the game, and a key that's let go behind it doesn't stick" {
+  tab = open_tab("/")
+  tab.key_down("left")
+  wait(250ms)
+  tab.click("How to play")
+  tab.key_up("left")
+  wait(1s)
+  tab.click("Back to lunch")
+  expect tab.is_visible("Paused") and figures(tab)[1] == "0:00.2"
+  tab.click("Resume")
+  wait(2s)
+  expect cart_position(tab).x > -2000.0
+}
+
+test "the shortcuts do what the help says" {
+  tab = open_tab("/")
+  tab.press("p")
+  expect not tab.is_visible("Paused")
+  hold(tab, "left", 250ms)
+  tab.press("p")
+  expect tab.is_visible("Paused")
+  tab.press("r")
+  expect not tab.is_visible("Paused") and figures(tab)[1] == "0:00.0"
+  tab.press("?")
+  expect tab.is_visible("These cancel.")
+}

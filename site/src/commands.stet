@@ -1,0 +1,36 @@
+// The keyboard, apart from what controls.stet does with the keys that steer.
+import widgets/shortcuts { Command, Listener }
+import ./controls
+import ./play
+import ./replay
+
+pub type Action = pause | start_over | help
+
+pub const all: List<Command<Action>> = [
+  Command { id: Action.pause, label: "Pause or resume", keys: "p" },
+  Command { id: Action.start_over, label: "Start this lunch over", keys: "r" },
+  Command { id: Action.help, label: "Show this help", keys: "?" },
+]
+
+pub var shows_help = false
+var listener = Listener()
+
+pub fn open_help() {
+  play.pause()
+  @shows_help = true
+}
+
+pub fn close_help() { @shows_help = false }
+
+pub fn press(event: KeyEvent) {
+  // In a replay, the arrow keys belong to its slider.
+  if not replay.is_open and controls.hold_key(event) {
+    play.resume()
+  } else if not event.repeat and @listener.press(event, all) is some(chosen) {
+    match chosen {
+      :pause => if replay.is_open { replay.toggle() } else { play.toggle_pause() }
+      :start_over => play.start_over()
+      :help => open_help()
+    }
+  }
+}
