@@ -20,3 +20,7 @@ dialog { width: min(38rem, 100vw - 1.5rem); background: var(--lacquer) }
 .cloth-ginger { --cloth: #ad6400 }
 .cloth-plum { --cloth: #96409a }
 .cloth-indigo { --cloth: #3c5cc4 }
+
+/* When the room is turned on its side, faces and words are turned back. */
+.sideways { rotate: -90deg }
+.sideways .upright { rotate: 90deg }

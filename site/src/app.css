@@ -1,6 +1,6 @@
 main {
   /* The room is as wide as it can be while all of it stays in the window. */
-  --room-width: max(24rem, (100dvh - 8rem) * 13440 / 9300);
+  --room-width: max(24rem, (100svh - 8rem) * 13440 / 9300);
   display: grid;
   grid-template: "header room" auto "aside room" 1fr / 18.5rem minmax(0, var(--room-width));
   justify-content: center;
@@ -29,3 +29,25 @@ aside { grid-area: aside; display: flex; flex-direction: column; gap: 1rem }
 }
 
 .caption p { margin: 0; max-width: none; text-align: center; font: 1.2rem / 1.25 var(--font-heading) }
+
+/* This keeps the buttons still while the words change. */
+.caption p:not(:only-child) { flex: 1 1 18rem; text-align: start }
+
+@media (max-width: 900px) {
+  main {
+    grid-template: "header" auto "room" auto "aside" 1fr / minmax(0, var(--room-width));
+    gap: 0.25rem;
+    padding: 0.4rem 0.6rem 2rem;
+  }
+
+  header { align-items: center }
+  h1 { font-size: 1.4rem }
+  h1 small { display: inline; font-size: 1rem }
+  .caption p { font-size: 1.05rem }
+  aside > :global(.replay) { order: -1 }
+}
+
+/* This is the screen on which screen.stet turns the room on its side. */
+@media (max-width: 700px) and (orientation: portrait) {
+  main { --room-width: max(19rem, (100svh - 9.5rem) * 9300 / 13440) }
+}

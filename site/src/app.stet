@@ -14,7 +14,7 @@ import ./wording { advice, commentary }
 view Page() {
   <main class="dark" on.keydown={commands.press(event)} on.keyup={controls.release_key(event)}>
     <header>
-      <h1><small>"Unwinding the "</small>"Lunch Line"</h1>
+      <h1 id="title"><small>"Unwinding the "</small>"Lunch Line"</h1>
       <button class="ghost icon" aria-label="How to play" on.click={commands.open_help()}>
         <Icon name={icons.circle_question_mark}/>
       </button>

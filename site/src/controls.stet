@@ -1,6 +1,7 @@
 // What the player's hands are doing. Held keys push the cart, and so does a held pointer.
 import vectors { vec2 }
 import ./floor { Vector }
+import ./screen
 
 // The push eases off as the cart gets this close to the pointer.
 const easing_distance = 900.0
@@ -23,7 +24,7 @@ pub fn push_on(cart: Vector) -> Vector {
   if @held_keys.is_empty() and @grip is some(grip) { return (grip.place - cart) / easing_distance }
   var push = vec2(0.0, 0.0)
   for code in @held_keys { push += (key_direction(code) else continue) }
-  push
+  screen.to_room(push)
 }
 
 // Returns whether this is a key that steers.

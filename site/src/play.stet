@@ -23,6 +23,9 @@ pub fn start(take chosen: Lunch) {
   @is_paused = false
   controls.release_all()
   replay.close()
+
+  // On a phone, the menu is far below the room.
+  Window.scroll_into_view("title")
 }
 
 pub fn start_over() { start(@lunch) }

@@ -39,3 +39,7 @@ li:nth-last-child(n + 8) .name { display: none }
 @media (max-width: 1200px) {
   li:nth-last-child(n + 4) .name { display: none }
 }
+
+@media (max-width: 700px) {
+  li:nth-last-child(n + 2) .name, .rail-end span { display: none }
+}

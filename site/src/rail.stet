@@ -6,7 +6,7 @@ import ./wording { winding_text }
 
 pub view Rail(shown: Game) {
   <div class="rail">
-    <span class="rail-end"><Icon name={icons.door_open}/>"Door"</span>
+    <span class="rail-end"><Icon name={icons.door_open}/><span>"Door"</span></span>
     <ol aria-label="Windings, from the door to the cart">
       for i, winding in shown.line.windings.list key (i, winding) {
         <li><Tag winding={winding}/></li>
@@ -17,7 +17,7 @@ pub view Rail(shown: Game) {
         <Canceling winding={undoing.winding} age={age}/>
       }
     </span>
-    <span class="rail-end"><Icon name={icons.soup}/>"Cart"</span>
+    <span class="rail-end"><Icon name={icons.soup}/><span>"Cart"</span></span>
   </div>
 }
 

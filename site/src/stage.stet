@@ -6,13 +6,18 @@ import ./drawing/svg { moved, path_through }
 import ./floor { Vector }
 import ./play
 import ./replay
+import ./screen
 
 // The picture takes in the walls and the street.
-const corner: Vector = vec2(-6720.0, -1080.0)
-const size: Vector = vec2(13440.0, 9300.0)
+live corner = across_and_down(-6720.0, -1080.0)
+live size = across_and_down(13440.0, 9300.0)
+
+fn across_and_down(x: F64, y: F64) -> Vector {
+  if screen.is_sideways { vec2(y, x) } else { vec2(x, y) }
+}
 
 fn place_of(event: PointerEvent) -> Vector {
-  corner + vec2(event.x, event.y) * (size.x / event.width)
+  screen.to_room(@corner + vec2(event.x, event.y) * (@size.x / event.width))
 }
 
 fn take_hold(event: PointerEvent) {
@@ -24,7 +29,7 @@ fn take_hold(event: PointerEvent) {
 pub view Stage() {
   <div class="stage">
     <svg
-      viewBox="{corner.x} {corner.y} {size.x} {size.y}"
+      viewBox="{@corner.x} {@corner.y} {@size.x} {@size.y}"
       role="img"
       aria-label="The dining room"
       class.steerable={play.can_steer}
@@ -34,10 +39,12 @@ pub view Stage() {
       on.pointercancel={controls.release_pointer(event.id)}
       on.contextmenu={event.prevent_default()}
     >
-      <Scene shown={replay.shown}/>
-      if play.can_steer and controls.grip is some(grip) {
-        <Tug from={play.current.cart.position} to={grip.place}/>
-      }
+      <g class.sideways={screen.is_sideways}>
+        <Scene shown={replay.shown}/>
+        if play.can_steer and controls.grip is some(grip) {
+          <Tug from={play.current.cart.position} to={grip.place}/>
+        }
+      </g>
     </svg>
     if play.is_paused {
       <p class="curtain"><strong>"Paused"</strong>"Push the cart to carry on."</p>

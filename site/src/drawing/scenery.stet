@@ -64,9 +64,11 @@ pub view DiningTable(table: Table) {
     <circle class="shadow" cy="60" r={table_radius + 20}/>
     <circle class="cloth" r={table_radius}/>
     <circle class="hem" r={table_radius - 45}/>
-    for degrees in [55, 90, 125, 235, 270, 305] {
-      <circle class="dish" transform="rotate({degrees})" cx="365" r="68"/>
-    }
-    <text class="upright" y="85">{table.cloth.title}</text>
+    <g class="upright">
+      for degrees in [55, 90, 125, 235, 270, 305] {
+        <circle class="dish" transform="rotate({degrees})" cx="365" r="68"/>
+      }
+      <text y="85">{table.cloth.title}</text>
+    </g>
   </g>
 }

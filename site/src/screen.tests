@@ -1,0 +1,27 @@
+import test_tabs { css, open_blank_tab, open_tab, role, wait }
+import vectors { vec2 }
+import ./player { cart_position, hold }
+
+with test_tabs
+
+test "on a phone the longest tangle fits, and the cart follows a finger" {
+  tab = open_blank_tab()
+  tab.add_touch_screen()
+  tab.resize(360, 740)
+  tab.visit("/")
+  tab.set_frame_rate(10)
+  tab.finger_down(role(:img, "The dining room"), 1300.0, 4000.0)
+  wait(4s)
+  tab.finger_up()
+  expect (cart_position(tab) - vec2(-4000.0, 1300.0)).length() < 100.0
+  tab.click(css("nav .title", text: "Long Life Noodle"))
+  expect tab.bounding_box(css(".stage")).y >= 0.0
+  expect not tab.overflows_horizontally(css("html"))
+}
+
+test "when the room is on its side, the left key pushes toward the door's wall" {
+  tab = open_tab("/")
+  tab.resize(390, 800)
+  hold(tab, "left", 300ms)
+  expect cart_position(tab).x == -1300.0 and cart_position(tab).y < 1200.0
+}
