@@ -8,17 +8,13 @@ import ./rail { Rail }
 import ./receipt { Receipt }
 import ./replay
 import ./replay_panel { ReplayPanel }
+import ./sound
 import ./stage { Stage }
 import ./wording { advice, commentary }
 
 view Page() {
   <main class="dark" on.keydown={commands.press(event)} on.keyup={controls.release_key(event)}>
-    <header>
-      <h1 id="title"><small>"Unwinding the "</small>"Lunch Line"</h1>
-      <button class="ghost icon" aria-label="How to play" on.click={commands.open_help()}>
-        <Icon name={icons.circle_question_mark}/>
-      </button>
-    </header>
+    <Masthead/>
     <section class="room">
       <Rail shown={replay.shown}/>
       <Stage/>
@@ -30,6 +26,22 @@ view Page() {
     </aside>
     if commands.shows_help { <Help on.close={commands.close_help()}/> }
   </main>
+}
+
+view Masthead() {
+  <header>
+    <h1 id="title"><small>"Unwinding the "</small>"Lunch Line"</h1>
+    <button
+      class="ghost icon"
+      aria-label={if sound.is_on { "Mute" } else { "Unmute" }}
+      on.click={sound.toggle()}
+    >
+      <Icon name={if sound.is_on { icons.volume_2 } else { icons.volume_x }}/>
+    </button>
+    <button class="ghost icon" aria-label="How to play" on.click={commands.open_help()}>
+      <Icon name={icons.circle_question_mark}/>
+    </button>
+  </header>
 }
 
 view Caption() {

@@ -115,3 +115,10 @@ test "the shortcuts do what the help says" {
   tab.press("?")
   expect tab.is_visible("These cancel.")
 }
+
+test "muting is remembered" {
+  tab = open_tab("/")
+  tab.click("Mute")
+  tab.reload()
+  expect tab.is_visible("Unmute")
+}

@@ -7,6 +7,7 @@ import ./lunches { Lunch, menu }
 import ./recording { Recording }
 import ./replay
 import ./scores { Score, Scores }
+import ./sound { Tally }
 
 pub var lunch: Lunch = menu[0]
 pub var current = Game(menu[0])
@@ -59,9 +60,11 @@ task run_game {
 
 fn tick() {
   push = controls.push_on(@current.cart.position)
-  was_won = @current.phase.is_won()
+  before = Tally.of(@current)
   @recording.record_tick(edit @current, push)
-  if @current.phase.is_won() and not was_won { save_score() }
+  now = Tally.of(@current)
+  if now.is_won and not before.is_won { save_score() }
+  sound.announce(before, now)
 }
 
 fn save_score() {
