@@ -1,6 +1,8 @@
 import test_tabs { css, open_tab, wait }
 import vectors { vec2 }
-import ./player { cart_position, drawn_line, figures, hold, point_at, position_of, unwind }
+import ./player {
+  cart_position, drawn_line, figures, hold, open_muted, point_at, position_of, unwind,
+}
 
 with test_tabs
 
@@ -22,6 +24,7 @@ test "the rail lists the windings from the door, and the advice is to undo the l
 }
 
 test "each key pushes its own way, and the cart stops some time after it's let go" {
+  set_time_limit(120s)
   (key, x, y) = each(("left", -1, 0), ("d", 1, 0), ("w", 0, -1), ("down", 0, 1))
   tab = open_tab("/")
   start = cart_position(tab)
@@ -34,6 +37,7 @@ test "each key pushes its own way, and the cart stops some time after it's let g
 }
 
 test "the clock starts at the first push, and a wall is a bump" {
+  set_time_limit(120s)
   tab = open_tab("/")
   wait(1s)
   expect figures(tab) == ["2", "0:00.0", "0"]
@@ -42,6 +46,7 @@ test "the clock starts at the first push, and a wall is a bump" {
 }
 
 test "the cart comes to a held pointer, and ignores one that only hovers" {
+  set_time_limit(120s)
   tab = open_tab("/")
   point_at(tab, vec2(-4000.0, 1300.0))
   wait(500ms)
@@ -58,15 +63,16 @@ test "pausing stops the clock and both carts, and a push carries on" {
   tab = open_tab("/")
   hold(tab, "left", 550ms)
   tab.click("Pause")
-  before = (cart_position(tab), position_of(tab, ".tea-cart"))
+  before = (cart_position(tab), position_of(tab, css(".tea-cart")))
   wait(1s)
-  expect (cart_position(tab), position_of(tab, ".tea-cart")) == before
+  expect (cart_position(tab), position_of(tab, css(".tea-cart"))) == before
   expect tab.is_visible("Paused") and figures(tab)[1] == "0:00.5"
   hold(tab, "left", 520ms)
   expect not tab.is_visible("Paused") and figures(tab)[1] == "0:01.0"
 }
 
 test "starting over lets go of a key that's still held" {
+  set_time_limit(120s)
   tab = open_tab("/")
   tab.key_down("up")
   wait(1s)
@@ -76,7 +82,8 @@ test "starting over lets go of a key that's still held" {
 }
 
 test "once the line is unwound it's drawn straight, and everyone is served" {
-  tab = open_tab("/")
+  set_time_limit(120s)
+  tab = open_muted()
   unwind(tab)
   expect drawn_line(tab) == [vec2(0.0, 0.0), cart_position(tab)]
   expect figures(tab)[0] == "0" and tab.count(css(".rail li")) == 0
@@ -121,4 +128,22 @@ test "muting is remembered" {
   tab.click("Mute")
   tab.reload()
   expect tab.is_visible("Unmute")
+}
+
+test "leaving the tab pauses the game, and lets go of the keys" {
+  tab = open_tab("/")
+  tab.key_down("left")
+  wait(250ms)
+  tab.hide()
+  tab.show()
+  tab.click("Resume")
+  wait(2s)
+  expect cart_position(tab).x > -2000.0
+}
+
+test "random clicks and reloads break nothing" {
+  set_time_limit(120s)
+  tab = open_tab("/")
+  tab.set_frame_rate(4)
+  tab.run_random_steps(25)
 }

@@ -1,6 +1,6 @@
 import random
 import ./cart { direction }
-import ./helpers { at, unwound }
+import ./helpers { at, retracing_push, unwound }
 import ./lunches { menu }
 import ./rooms { Room }
 
@@ -81,4 +81,14 @@ test "the tea cart nudges a serving cart out of its way" {
     game.tick(no_push)
     expect (game.tea.cart_at(in_seconds(game.ticks)).position - game.cart.position).length() > 750.0
   }
+}
+
+test "a line that's free pulls straight within a second" {
+  var game = Game(menu[each(0..6)]), free_ticks = 0
+  while not game.phase.is_won() {
+    game.tick(retracing_push(game))
+    if tightening.is_free(game.line) { free_ticks += 1 }
+  }
+
+  expect free_ticks <= ticks_per_second
 }

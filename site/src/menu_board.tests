@@ -1,9 +1,10 @@
-import test_tabs { css, open_tab }
-import ./player { figures, hold, unwind }
+import test_tabs { css, open_tab, wait }
+import ./player { figures, hold, open_muted, unwind }
 
 with test_tabs
 
 test "choosing a lunch in the middle of another starts it afresh" {
+  set_time_limit(120s)
   tab = open_tab("/")
   hold(tab, "up", 1s)
   tab.click(css("nav .title", text: "The Pretzel"))
@@ -12,7 +13,8 @@ test "choosing a lunch in the middle of another starts it afresh" {
 }
 
 test "a win earns the stars that it should, which outlast a reload" {
-  tab = open_tab("/")
+  set_time_limit(120s)
+  tab = open_muted()
   hold(tab, "up", 1s)
   unwind(tab)
   time = figures(tab)[1]
@@ -34,10 +36,11 @@ test "a surprise stays the same when it's started over, and changes when it's or
 }
 
 test "lunch is still served if the scores can't be read or saved" {
-  tab = open_tab("/")
+  set_time_limit(120s)
+  tab = open_muted()
   tab.store(:local, "scores", "soy sauce")
   tab.set_storage_full(true)
   unwind(tab)
-  test_tabs.wait(5s)
+  wait(5s)
   expect tab.is_visible("All 33 customers were served, in the order that they came.")
 }

@@ -1,8 +1,15 @@
 // The eyes and hands that page tests play with.
-import test_tabs { BrowserTab, css, role, wait }
+import test_tabs { BrowserTab, css, open_tab, role, wait }
 import vectors { vec2 }
 import ./floor { Vector }
 import ./trail { Trail }
+
+// Sound moves a test to Chromium, where a whole lunch takes a minute.
+pub fn open_muted() -> BrowserTab {
+  tab = open_tab("/")
+  tab.click("Mute")
+  tab
+}
 
 pub fn figures(tab: BrowserTab) -> List<Text> { tab.texts(css(".receipt dd")) }
 
@@ -12,12 +19,12 @@ fn read_pair(text: Str) -> Vector {
 }
 
 // A transform begins "translate(X Y)".
-pub fn position_of(tab: BrowserTab, selector: Str) -> Vector {
-  transform = tab.attribute(css(selector), "transform") else panic("there's no transform")
+pub fn position_of(tab: BrowserTab, target: Str) -> Vector {
+  transform = tab.attribute(target, "transform") else panic("there's no transform")
   read_pair(transform.cut(')').0.replace("translate(", ""))
 }
 
-pub fn cart_position(tab: BrowserTab) -> Vector { position_of(tab, ".cart") }
+pub fn cart_position(tab: BrowserTab) -> Vector { position_of(tab, css(".cart")) }
 
 pub fn hold(tab: BrowserTab, key: Str, time: Duration) {
   tab.key_down(key)

@@ -1,11 +1,11 @@
-import test_tabs { BrowserTab, becomes_true, css, open_tab, wait }
+import test_tabs { BrowserTab, becomes_true, css, wait }
 import vectors { vec2 }
-import ./player { cart_position, drawn_line, figures, unwind }
+import ./player { cart_position, drawn_line, figures, open_muted, unwind }
 
 with test_tabs
 
 fn open_replay() -> BrowserTab {
-  tab = open_tab("/")
+  tab = open_muted()
   expect not tab.is_visible("Watch the replay")
   unwind(tab)
   tab.click("Watch the replay")
@@ -15,6 +15,7 @@ fn open_replay() -> BrowserTab {
 fn says_soon(tab: BrowserTab, words: Str) -> Bool { becomes_true(10s, () => tab.is_visible(words)) }
 
 test "the replay shows each winding coming undone, and ends where the game did" {
+  set_time_limit(120s)
   tab = open_replay()
   expect tab.texts(css(".replay .tag")) == ["Chili", "Jade"]
   expect tab.is_visible("The line has 2 windings.") and cart_position(tab) == vec2(-1300.0, 1300.0)
@@ -36,6 +37,7 @@ test "the replay shows each winding coming undone, and ends where the game did" 
 }
 
 test "the replay can be scrubbed, sent to one winding, and left for the next lunch" {
+  set_time_limit(120s)
   tab = open_replay()
   tab.type("Replay time", "60")
   still = cart_position(tab)

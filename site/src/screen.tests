@@ -5,6 +5,7 @@ import ./player { cart_position, hold }
 with test_tabs
 
 test "on a phone the longest tangle fits, and the cart follows a finger" {
+  set_time_limit(120s)
   tab = open_blank_tab()
   tab.add_touch_screen()
   tab.resize(360, 740)

@@ -17,8 +17,8 @@ const widest_lap = 1500.0
 // hugging the table.
 const taper = 110.0
 
-// A corner that moves less than this has settled.
-const settled = 6.0
+// A free line loses each corner that has less than this left to move.
+const settled = 90.0
 
 // A corner that leans on a table takes no step shorter than this, or it would creep round forever.
 const creep = 12.0

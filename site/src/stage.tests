@@ -1,0 +1,31 @@
+import test_tabs { css, open_tab, wait }
+import ./player { cart_position, drawn_line, hold, position_of }
+
+with test_tabs
+
+test "customers are drawn along the line in ticket order, and off the tables" {
+  tab = open_tab("/")
+  hold(tab, "down", 1s)
+  tables = ["Jade", "Chili"].map(name => position_of(tab, css(".table", text: name)))
+  expect tables == [vec2(2700.0, 4000.0), vec2(-2700.0, 4000.0)]
+
+  // Walking back from the cart, each customer is beside a corner that hasn't been passed yet.
+  var corners = drawn_line(tab).reversed()
+  expect corners[0] == cart_position(tab)
+  for ticket in 1..=33 {
+    place = position_of(tab, css(".customer", text: "{ticket}"))
+    expect tables.all(table => (place - table).length() > 700.0)
+    passed =
+      corners.find_where(corner => (corner - place).length() < 310.0) else panic("out of line")
+    corners.remove_range(0, passed)
+  }
+
+  expect corners.size < 5
+}
+
+test "the tea cart and its line keep moving before the player has started" {
+  tab = open_tab("/")
+  before = position_of(tab, css(".tea-cart"))
+  wait(1s)
+  expect (position_of(tab, css(".tea-cart")) - before).length().is_near(1250.0, 50.0)
+}
