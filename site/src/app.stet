@@ -1,4 +1,5 @@
 import icons { Icon }
+import widgets/tooltips
 import ./commands
 import ./controls
 import ./help { Help }
@@ -25,20 +26,30 @@ view Page() {
       if replay.is_open { <ReplayPanel/> } else { <MenuBoard/> }
     </aside>
     if commands.shows_help { <Help on.close={commands.close_help()}/> }
+    <tooltips.Tooltips/>
   </main>
 }
 
 view Masthead() {
+  live sound_label = if sound.is_on { "Mute" } else { "Unmute" }
+
   <header>
     <h1 id="title"><small>"Unwinding the "</small>"Lunch Line"</h1>
     <button
       class="ghost icon"
-      aria-label={if sound.is_on { "Mute" } else { "Unmute" }}
+      aria-label={@sound_label}
+      data-tip={@sound_label}
       on.click={sound.toggle()}
     >
       <Icon name={if sound.is_on { icons.volume_2 } else { icons.volume_x }}/>
     </button>
-    <button class="ghost icon" aria-label="How to play" on.click={commands.open_help()}>
+    <button
+      class="ghost icon"
+      aria-label="How to play"
+      data-tip="How to play"
+      data-tip-keys="?"
+      on.click={commands.open_help()}
+    >
       <Icon name={icons.circle_question_mark}/>
     </button>
   </header>
