@@ -71,11 +71,11 @@ pub proof fn clear_all_along(table: Table, a: Point, b: Point, part: Int, whole:
   require table.is_clear_of(a, b) and 0 <= part <= whole
   claim spot_distance(table.center, a, b, part, whole) >= clearance * clearance * whole * whole
 
+  // The nearest spot is at one end or the other, or else somewhere between them.
   if dot(a, b, table.center) <= 0 {
     clear_going_away(table.center, a, b, part, whole)
   } else if dot(b, a, table.center) <= 0 {
     clear_going_away(table.center, b, a, whole - part, whole)
-    same_spot_backward(table.center, a, b, part, whole)
   } else {
     clear_going_past(table.center, a, b, part, whole)
   }

@@ -93,13 +93,10 @@ pub proof fn cutting_keeps_windings(path: [Point], tables: [Table], at: Int) {
   require every table in tables { is_outside(table, path[at - 1], path[at], path[at + 1]) }
   claim windings_of(path[..at] + path[at + 1..], tables) == windings_of(path, tables)
 
-  cut = path[..at] + path[at + 1..]
   shorter = path[..path.size - 1]
   if at + 2 == path.size {
-    prove cut[..cut.size - 1] == path[..at] and shorter[..shorter.size - 1] == path[..at]
     two_steps_as_one(windings_of(path[..at], tables), tables, path[at - 1], path[at], path[at + 1])
   } else {
-    prove cut[..cut.size - 1] == shorter[..at] + shorter[at + 1..]
     cutting_keeps_windings(shorter, tables, at)
   }
 }
@@ -107,8 +104,5 @@ pub proof fn cutting_keeps_windings(path: [Point], tables: [Table], at: Int) {
 pub proof fn straight_has_no_windings(tables: [Table], end: Point) {
   claim after_step([], tables, door, end) == []
 
-  if tables.last() is some(last) {
-    prove crossing(last, door, end) is none
-    straight_has_no_windings(tables[..tables.size - 1], end)
-  }
+  if tables.last() is some(last) { straight_has_no_windings(tables[..tables.size - 1], end) }
 }

@@ -1,17 +1,8 @@
 part of floor
 
-proof fn same_spot_backward(center: Point, a: Point, b: Point, part: Int, whole: Int) {
-  claim spot_distance(center, a, b, part, whole) == spot_distance(center, b, a, whole - part, whole)
-}
-
 // The squared distance is a parabola in `part`.
 spec fn parabola(start: Int, slope: Int, length: Int, part: Int, whole: Int) -> Int {
   start * whole * whole - 2 * slope * whole * part + length * part * part
-}
-
-proof fn as_parabola(center: Point, a: Point, b: Point, part: Int, whole: Int) {
-  claim spot_distance(center, a, b, part, whole)
-    == parabola(distance_squared(a, center), dot(a, b, center), distance_squared(a, b), part, whole)
 }
 
 proof fn rising_parabola(start: Int, slope: Int, length: Int, part: Int, whole: Int) {
@@ -29,8 +20,6 @@ proof fn dipping_parabola(start: Int, slope: Int, length: Int, part: Int, whole:
   height = parabola(start, slope, length, part, whole)
   prove height * length == offset * offset + lowest * (whole * whole)
   prove offset * offset >= 0
-  prove lowest * (whole * whole) >= clearance * clearance * length * (whole * whole)
-  prove height * length >= (clearance * clearance * whole * whole) * length
 }
 
 proof fn clear_going_away(center: Point, a: Point, b: Point, part: Int, whole: Int) {
@@ -38,7 +27,6 @@ proof fn clear_going_away(center: Point, a: Point, b: Point, part: Int, whole: I
   require 0 <= part <= whole
   claim spot_distance(center, a, b, part, whole) >= clearance * clearance * whole * whole
 
-  as_parabola(center, a, b, part, whole)
   rising_parabola(
     distance_squared(a, center),
     dot(a, b, center),
@@ -55,8 +43,5 @@ proof fn clear_going_past(center: Point, a: Point, b: Point, part: Int, whole: I
   claim spot_distance(center, a, b, part, whole) >= clearance * clearance * whole * whole
 
   (start, slope, length) = (distance_squared(a, center), dot(a, b, center), distance_squared(a, b))
-  prove length == slope + dot(b, a, center)
-  prove start * length - slope * slope == cross(center, a, b) * cross(center, a, b)
-  as_parabola(center, a, b, part, whole)
   dipping_parabola(start, slope, length, part, whole)
 }

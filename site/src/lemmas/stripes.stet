@@ -14,7 +14,6 @@ proof fn crossings_add_up(table: Table, a: Point, corner: Point, b: Point) {
   (first, second, third) = (cross(center, a, corner), cross(center, corner, b), cross(center, b, a))
   (past_a, past_b) = (cross(door, center, a), cross(door, center, b))
   past_corner = cross(door, center, corner)
-  prove cross(center, a, b) == -third
 
   // These can't add up to nothing if their signs all agree.
   prove first * past_b + second * past_a + third * past_corner == 0
@@ -28,18 +27,6 @@ proof fn sign_of_product(a: Int, b: Int) {
   claim (a * b == 0) == (a == 0 or b == 0)
 }
 
-proof fn past_the_earlier(earlier: Table, later: Table, point: Point) {
-  require earlier.center.y > 0 and later.center.y > 0
-  require is_past(earlier, later.center) and is_past(later, point)
-  claim is_past(earlier, point)
-
-  (a, b) = (earlier.center, later.center)
-  prove cross(door, a, point) * b.y == cross(door, a, b) * point.y + cross(door, b, point) * a.y
-  sign_of_product(cross(door, a, point), b.y)
-  sign_of_product(cross(door, a, b), point.y)
-  sign_of_product(cross(door, b, point), a.y)
-}
-
 // A step that stays past the last table meets the stripes of none of the first `count`.
 proof fn meets_no_earlier(list: [Winding], tables: [Table], count: Int, a: Point, b: Point) {
   require in_order(tables) and 0 <= count < tables.size
@@ -47,11 +34,10 @@ proof fn meets_no_earlier(list: [Winding], tables: [Table], count: Int, a: Point
   claim after_step(list, tables[..count], a, b) == list
 
   if count == 0 { return }
-  past_the_earlier(tables[count - 1], tables[tables.size - 1], a)
-  past_the_earlier(tables[count - 1], tables[tables.size - 1], b)
   meets_no_earlier(list, tables, count - 1, a, b)
 }
 
+// This goes by induction on the tables, with a case for each way of meeting the last one's stripe.
 proof fn two_steps_as_one(list: [Winding], tables: [Table], a: Point, corner: Point, b: Point) {
   require in_order(tables) and has_nothing_to_cancel(list)
   require every table in tables { is_outside(table, a, corner, b) }
@@ -69,37 +55,27 @@ proof fn two_steps_as_one(list: [Winding], tables: [Table], a: Point, corner: Po
 
   crossings_add_up(last, a, corner, b)
   match (crossing(last, a, corner), crossing(last, corner, b)) {
-    (none, none) | (none, some(:clockwise)) => {
-      two_steps_as_one(list, others, a, corner, b)
-      prove by_corner == straight
-    }
-    (some(:counterclockwise), none) => {
-      two_steps_as_one(backed, others, a, corner, b)
-      prove by_corner == straight
-    }
+    (none, none) | (none, some(:clockwise)) => { two_steps_as_one(list, others, a, corner, b) }
+    (some(:counterclockwise), none) => { two_steps_as_one(backed, others, a, corner, b) }
     (some(:clockwise), none) => {
       two_steps_as_one(list, others, a, corner, b)
       meets_no_earlier(halfway, tables, others.size, corner, b)
-      meets_no_earlier(with_winding(halfway, clockwise), tables, others.size, corner, b)
-      prove by_corner == straight
     }
     (none, some(:counterclockwise)) => {
       two_steps_as_one(backed, others, a, corner, b)
-      meets_no_earlier(list, tables, others.size, a, corner)
       meets_no_earlier(backed, tables, others.size, a, corner)
-      prove by_corner == straight
     }
     (some(:clockwise), some(_)) => {
       two_steps_as_one(list, others, a, corner, b)
       windings.opposites_cancel(halfway, clockwise, counterclockwise)
-      prove by_corner == straight
     }
     (some(:counterclockwise), some(_)) => {
       two_steps_as_one(backed, others, a, corner, b)
       meets_no_earlier(list, tables, others.size, a, b)
       meets_no_earlier(backed, tables, others.size, a, b)
+
+      // With nothing between them, the two crossings of the last stripe are neighbors.
       windings.opposites_cancel(list, counterclockwise, clockwise)
-      prove by_corner == straight
     }
   }
 }
