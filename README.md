@@ -47,9 +47,8 @@ a straight line has no windings (game.stet, line.stet).
 It's also proved that recording a score never makes a best time or a count of bumps worse.
 
 The rest is only tested: how both carts move and collide, that the six lunches and twenty random ones
-can be finished by driving, that a replay matches its game at every tick, and the page's controls,
-figures and saved stars. No test listens to the sounds, or shows that each lunch can be done without a
-bump.
+can be finished by driving, that each star on the menu can be earned, that a replay matches its game
+at every tick, and the page's controls, figures and saved stars. No test listens to the sounds.
 
 ## The code
 

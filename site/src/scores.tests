@@ -1,3 +1,4 @@
+import ./helpers { retracing_push, unwound }
 import ./lunches { menu }
 
 test "stars add up over several tries, and a time has to be under par" {
@@ -10,4 +11,16 @@ test "stars add up over several tries, and a time has to be under par" {
   expect scores.stars(lunch) == 2
   scores.record(lunch.title, Score { ticks: 9000, bumps: 0 })
   expect scores.stars(lunch) == 3 and scores.stars(menu[1]) == 0
+}
+
+test "every star can be earned, by hurrying or by creeping" {
+  lunch = menu[each(0..6)]
+  var game = Game(lunch)
+  expect Score.of(unwound(game)).meets(:quick, lunch)
+
+  while game.phase is :waiting | :unwinding {
+    game.tick((retracing_push(game) * 800.0 - game.cart.velocity) / 300.0)
+  }
+
+  expect game.phase.is_won() and Score.of(game).meets(:careful, lunch)
 }
