@@ -20,9 +20,12 @@ fn Diner.seat(self, tables: [Table]) -> Vector {
     + direction(angle) * (nearest_seat + row * row_width)
 }
 
-// Takes one tick's step toward the seat, sliding round any table that's in the way.
-pub fn Diner.walk(edit self, tables: [Table]) {
-  way = @seat(tables) - @position
+// Takes one tick's step toward the seat, sliding round any table that's in the way. If the cart is
+// parked on the seat, the diner stands beside it.
+pub fn Diner.walk(edit self, tables: [Table], cart_center: Vector) {
+  way = standing_back(@seat(tables), cart_center, nearest_seat) - @position
   @position += way.normalize_or_zero() * min(way.length(), stride)
-  for table in tables { @position = standing_back(@position, table, nearest_seat) }
+  for table in tables {
+    @position = standing_back(@position, table.center.vector(), nearest_seat)
+  }
 }

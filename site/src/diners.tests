@@ -4,7 +4,7 @@ import ./helpers { two_tables }
 test "a diner reaches a seat without walking over a table" {
   var diner = Diner { ticket: each(1..=99), position: vec2(5000.0, 3000.0) }
   for _ in 0..900 {
-    diner.walk(two_tables)
+    diner.walk(two_tables, vec2(5500.0, 3500.0))
     expect two_tables.all(table => (diner.position - table.center.vector()).length() > 779.0)
   }
 

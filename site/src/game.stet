@@ -98,7 +98,7 @@ pub fn Game.tick(edit self, push: Vector) {
   claim if old @phase == :unwinding { (@phase == :serving) == @line.is_straight() }
 
   @ticks += 1
-  for edit diner in @diners { diner.walk(@line.tables) }
+  for edit diner in @diners { diner.walk(@line.tables, @cart.position) }
   if @phase.is_won() { @coast() }
   if @is_timing(push) { @phase = :unwinding }
   match @phase {

@@ -91,7 +91,7 @@ fn hug_tables(edit line: Line) {
       lap = part_of_lap(table, radii[i], line.points[at - 1], line.points[at])
       radii[i] = min(radii[i] + lap * lap_width, widest_lap)
       narrowed = distance(table.center, line.end()) + taper * F64(last - at)
-      place = standing_back(place, table, min(radii[i], narrowed))
+      place = standing_back(place, table.center.vector(), min(radii[i], narrowed))
     }
 
     corner = Point.nearest(place)
@@ -112,11 +112,7 @@ fn part_of_lap(table: Table, radius: F64, a: Point, b: Point) -> F64 {
   closeness * distance(a, b) / (tau * radius)
 }
 
-pub fn standing_back(place: Vector, table: Table, radius: F64) -> Vector {
-  away = place - table.center.vector()
-  if away.length() >= radius {
-    place
-  } else {
-    table.center.vector() + away.normalize_or_zero() * radius
-  }
+pub fn standing_back(place: Vector, center: Vector, radius: F64) -> Vector {
+  away = place - center
+  if away.length() >= radius { place } else { center + away.normalize_or_zero() * radius }
 }

@@ -21,8 +21,8 @@ pub view Scene(shown: Game) {
     <HappyDiner ticket={diner.ticket} position={diner.position}/>
   }
   <TeaLine round={shown.tea} seconds={in_seconds(shown.ticks)}/>
-  <DumplingCart dumplings={shown.cart} is_shaken={shown.is_shaken()}/>
   if shown.fresh_undoing() is some((undoing, age)) { <Burst undoing={undoing} age={age}/> }
+  <DumplingCart dumplings={shown.cart} is_shaken={shown.is_shaken()}/>
 }
 
 view LunchLine(shown: Game) {
