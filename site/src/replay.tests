@@ -1,6 +1,6 @@
 import test_tabs { BrowserTab, becomes_true, css, wait }
 import vectors { vec2 }
-import ./player { cart_position, drawn_line, figures, open_muted, unwind }
+import ./player { cart_position, drawn_line, figures, hold, open_muted, unwind }
 
 with test_tabs
 
@@ -52,4 +52,27 @@ test "the replay can be scrubbed, sent to one winding, and left for the next lun
   tab.click("Next lunch")
   wait(500ms)
   expect tab.count(css(".replay")) == 0 and figures(tab) == ["4", "0:00.0", "0"]
+}
+
+fn tenths(time: Str) -> Int {
+  time.replace("0:", "").replace(".", "").to_int() else panic("that isn't under a minute")
+}
+
+test "the replay leaves out a false start, and lists when each winding came undone" {
+  set_time_limit(120s)
+  tab = open_muted()
+  hold(tab, "left", 1s)
+  tab.click("Start over")
+  wait(500ms)
+  unwind(tab)
+  tab.click("Watch the replay")
+  listed = tab.texts(css(".replay small")).map(tenths)
+  for i, time in listed {
+    tab.type("Replay time", "{time * 6 - 1}")
+    expect tab.count(css(".rail li")) == 2 - i
+    tab.type("Replay time", "{time * 6 + 5}")
+    expect tab.count(css(".rail li")) == 1 - i
+  }
+
+  expect listed.size == 2
 }
