@@ -23,7 +23,11 @@ pub data Table { key cloth: Cloth, center: Point }
 // Motion is worked out in floats, and then rounded to a Point.
 pub type Vector = Vec2<F64>
 
-pub fn Point.vector(self) -> Vector { vec2(F64(@x), F64(@y)) }
+pub fn Point.vector(self) -> Vector {
+  claim Point.nearest(result) == self
+
+  vec2(F64(@x), F64(@y))
+}
 
 pub fn Point.nearest(place: Vector) -> Point {
   Point {

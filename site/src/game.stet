@@ -4,7 +4,7 @@ import vectors { vec2 }
 import ./cart { Cart, angle_of }
 import ./diners { Diner }
 import ./floor { Point, Vector }
-import ./line { Line }
+import ./line { Line, is_one_step_on }
 import ./lunches { Lunch }
 import ./queue { Queue }
 import ./tea { TeaRound }
@@ -57,6 +57,8 @@ pub type Game {
   // Nobody is served until the line runs straight.
   claim if @queue.served != 0 { @phase.is_won() }
   claim if @phase.is_won() { @line.is_straight() }
+  // The line ends at the cart, to the nearest millimeter.
+  claim @line.end() == Point.nearest(@cart.position)
 
 pub fn Game.new(lunch: Lunch) -> Game {
   line = lunch.room.tangle(lunch.tangle)
@@ -96,6 +98,10 @@ pub fn Game.is_timing(self, push: Vector) -> Bool {
 pub fn Game.tick(edit self, push: Vector) {
   claim @queue.served + @queue.waiting.size == old (@queue.served + @queue.waiting.size)
   claim if old @phase == :unwinding { (@phase == :serving) == @line.is_straight() }
+
+  // Only the cart's own step changes the windings, so waiting never undoes one.
+  claim is_one_step_on(@line, old @line)
+  claim if @line.end() == old @line.end() { @line.windings == old @line.windings }
 
   @ticks += 1
   for edit diner in @diners { diner.walk(@line.tables, @cart.position) }

@@ -1,7 +1,7 @@
 // The path that the line takes from the door to the cart. Only this file can change it, and it
 // refuses any change that would pull the line through a table.
 import ./floor { Point, Table, distance, door, is_open }
-import ./stripes { in_order, is_outside, windings_of }
+import ./stripes { after_step, in_order, is_outside, windings_of }
 import ./windings { Windings }
 
 pub type Line {
@@ -54,6 +54,13 @@ pub fn Line.lead_to(edit self, point: Point) -> Bool {
 // Whether two lines are the same tangle, however tight each one is.
 pub spec fn are_wound_alike(a: Line, b: Line) -> Bool {
   a.tables == b.tables and a.end() == b.end() and a.windings.list == b.windings.list
+}
+
+// Whether the windings have changed by just the stripes that lie between the cart's two places.
+pub spec fn is_one_step_on(later: Line, earlier: Line) -> Bool {
+  later.tables == earlier.tables
+    and later.windings.list
+      == after_step(earlier.windings.list, earlier.tables, earlier.end(), later.end())
 }
 
 pub fn Line.cut_corner(edit self, at: Int) {

@@ -66,6 +66,7 @@ pub fn is_outside(table: Table, a: Point, corner: Point, b: Point) -> Bool {
 
 pub spec fn after_step(list: [Winding], tables: [Table], a: Point, b: Point) -> [Winding] {
   claim if has_nothing_to_cancel(list) { has_nothing_to_cancel(result) }
+  claim if every table in tables { crossing(table, a, b) is none } { result == list }
 
   last = tables.last() else return list
   others = tables[..tables.size - 1]

@@ -2,7 +2,7 @@
 // would pass through a table.
 import math { tau }
 import ./floor { Point, Table, Vector, distance, door, is_open }
-import ./line { Line, are_wound_alike }
+import ./line { Line, are_wound_alike, is_one_step_on }
 
 // A wound line has a corner at least this often, so that it can bend smoothly.
 const longest_stretch = 600.0
@@ -37,6 +37,13 @@ pub fn tighten(edit line: Line) {
 
 // Draws the line after the cart, without leaving a corner at each place where the cart has been.
 pub fn follow(edit line: Line, cart: Point) -> Bool {
+  claim result == is_open(old line.tables, old line.end(), cart)
+  claim if result {
+    line.end() == cart and is_one_step_on(line, old line)
+  } else {
+    identical(line, old line)
+  }
+
   if not line.lead_to(cart) { return false }
   if line.points.size > 2 { line.cut_corner(line.points.size - 2) }
   true

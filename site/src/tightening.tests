@@ -53,3 +53,10 @@ test "tightening a random tangle keeps its laps round each table" (seed: u32) {
     expect total_laps(line, table).is_near(total_laps(before, table), 0.001)
   }
 }
+
+test "the line follows the cart across a stripe, but not through a table" {
+  var line = line_along([at(5000, 3000), at(5000, 6000)])
+  expect follow(edit line, at(1000, 6000)) and line.windings.list == [cw(:jade)]
+  before = copy line
+  expect not follow(edit line, at(3000, 2000)) and line == before
+}
