@@ -57,6 +57,13 @@ pub type Game {
   // Nobody is served until the line runs straight.
   claim if @queue.served != 0 { @phase.is_won() }
   claim if @phase.is_won() { @line.is_straight() }
+  // After the first push, a straight line is never kept waiting or turned away at closing time.
+  claim if @line.is_straight() { @phase is :waiting | :serving | :served }
+  // Serving doesn't end while anyone is left in line.
+  claim if @phase == :served { @queue.waiting.is_empty() }
+  // A lunch closes after ten minutes on the clock, and no sooner.
+  claim 0 <= @clock <= 36_000 and (@phase == :waiting) == (@clock == 0)
+  claim if not @phase.is_won() { (@phase == :closed) == (@clock == 36_000) }
   // The line ends at the cart, to the nearest millimeter.
   claim @line.end() == Point.nearest(@cart.position)
 
@@ -96,34 +103,66 @@ pub fn Game.is_timing(self, push: Vector) -> Bool {
 }
 
 pub fn Game.tick(edit self, push: Vector) {
+  claim @ticks == old @ticks + 1
+
+  // Nobody is lost, and once serving has begun, it goes on at a steady pace.
   claim @queue.served + @queue.waiting.size == old (@queue.served + @queue.waiting.size)
-  claim if old @phase == :unwinding { (@phase == :serving) == @line.is_straight() }
+  spec can_serve = old @phase == :serving and not old @queue.waiting.is_empty()
+  claim @queue.served
+    == old @queue.served + if can_serve and @ticks % serving_ticks == 0 { 1 } else { 0 }
+
+  // Serving starts on the tick when the line runs straight, even if that's the first push's tick.
+  spec is_timed = old @phase == :unwinding or (old @phase == :waiting and push.length() > 0.0)
+  claim if is_timed {
+    (@phase == :serving) == @line.is_straight() and @phase != :waiting
+  }
+
+  claim @clock == old @clock + if is_timed { 1 } else { 0 }
+
+  // A win is never taken back, and the line stands still before the first push and after closing.
+  claim if old @phase is :serving | :served { @phase is :serving | :served }
+  claim if not is_timed and old @phase is :waiting | :closed {
+    @phase == old @phase and identical(@line, old @line)
+  }
 
   // Only the cart's own step changes the windings, so waiting never undoes one.
   claim is_one_step_on(@line, old @line)
   claim if @line.end() == old @line.end() { @line.windings == old @line.windings }
 
+  // The list of undoings gains what this tick took off the line, with the time, and nothing else.
+  claim notes_what_came_undone(self, old self)
+
   @ticks += 1
   for edit diner in @diners { diner.walk(@line.tables, @cart.position) }
   if @phase.is_won() { @coast() }
-  if @is_timing(push) { @phase = :unwinding }
-  match @phase {
-    :unwinding => @unwind(push)
-    :serving => @serve()
-    :waiting | :served | :closed => return
-  }
+  if @is_timing(push) { @unwind(push) } else if @phase == :serving { @serve() }
+}
+
+spec fn notes_what_came_undone(later: Game, earlier: Game) -> Bool {
+  undone = later.line.windings.undone_since(earlier.line.windings)
+  known = earlier.undoings.size
+  later.undoings.size == known + undone.size
+    and identical(later.undoings[..known], earlier.undoings[..])
+    and every i, winding in undone {
+      identical(later.undoings[known + i], Undoing {
+        winding,
+        clock: later.clock,
+        ticks: later.ticks,
+        place: later.cart.position,
+      })
+    }
 }
 
 fn Game.unwind(edit self, push: Vector) {
-  require @phase == :unwinding
+  require @phase is :waiting | :unwinding
 
-  @clock += 1
   var rolled = copy @cart
   if @drive(edit rolled, push) > bump_speed and not @is_shaken() {
     @bumps += 1
     @shaken_until = @ticks + bump_ticks
   }
 
+  @clock += 1
   before = copy @line.windings
   if follow(edit @line, Point.nearest(rolled.position)) { @cart = rolled }
   for winding in @line.windings.undone_since(before) {
@@ -132,7 +171,13 @@ fn Game.unwind(edit self, push: Vector) {
 
   tighten(edit @line)
   @queue.shuffle(@line.length())
-  if @line.is_straight() { @phase = :serving } else if @clock >= closing_time { @phase = :closed }
+  @phase = if @line.is_straight() {
+    :serving
+  } else if @clock >= closing_time {
+    :closed
+  } else {
+    :unwinding
+  }
 }
 
 // Returns the speed of the hardest hit. The tables come last, so that the tea line can't shove the
@@ -159,6 +204,8 @@ fn way_out(line: Line) -> Vector {
 // Once serving has begun the cart brakes, and the tea cart can still nudge it aside, so long as
 // that leaves the line straight.
 fn Game.coast(edit self) {
+  require @phase.is_won()
+
   var rolled = copy @cart, led = copy @line
   _ = @drive(edit rolled, @cart.velocity / -full_braking_speed)
   if follow(edit led, Point.nearest(rolled.position)) and led.is_straight() {

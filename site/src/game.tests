@@ -92,3 +92,10 @@ test "a line that's free pulls straight within a second" {
 
   expect free_ticks <= ticks_per_second
 }
+
+test "a line that's straight from the start is served on the tick of the first push" {
+  idle = pushed(Game(Lunch { ..menu[0], tangle: [] }), no_push, 30)
+  expect idle.line.is_straight() and idle.phase == :waiting
+  won = pushed(idle, vec2(1.0, 0.0), 1)
+  expect won.phase == :serving and won.clock == 1
+}

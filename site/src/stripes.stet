@@ -107,3 +107,28 @@ pub proof fn straight_has_no_windings(tables: [Table], end: Point) {
 
   if tables.last() is some(last) { straight_has_no_windings(tables[..tables.size - 1], end) }
 }
+
+// Whether a step crosses the stripe of this winding's table, against the winding.
+pub spec fn goes_against(winding: Winding, tables: [Table], a: Point, b: Point) -> Bool {
+  any table in tables {
+    table.cloth == winding.cloth and crossing(table, a, b) == winding.turn.opposite()
+  }
+}
+
+// No winding is reported undone unless the cart has just crossed its stripe the other way.
+pub proof fn undone_by_crossing(
+  later: Windings,
+  earlier: Windings,
+  tables: [Table],
+  a: Point,
+  b: Point,
+) {
+  require later.list == after_step(earlier.list, tables, a, b)
+  claim every winding in later.undone_since(earlier) { goes_against(winding, tables, a, b) }
+
+  prove every at, winding in earlier.list {
+    goes_against(winding, tables, a, b) or begin_alike(later.list, earlier.list, at + 1)
+  } by {
+    keeps_the_rest(earlier.list, tables, a, b, at)
+  }
+}

@@ -48,6 +48,12 @@ pub fn Windings.add(edit self, winding: Winding) {
 
 // The windings that have come off the end since `earlier`, in the order that they did.
 pub fn Windings.undone_since(self, earlier: Windings) -> List<Winding> {
+  // What's left out is just the part that the two lists begin with.
+  spec shared = earlier.list.size - result.size
+  claim 0 <= shared <= @list.size and @list[..shared] == earlier.list[..shared]
+  claim result == earlier.list[shared..].reversed()
+  claim result.is_empty() or shared == @list.size or @list[shared] != earlier.list[shared]
+
   var kept = 0
   while kept < earlier.list.size and @list.get(kept) == earlier.list[kept] { kept += 1 }
   earlier.list[kept..].reversed()
@@ -55,6 +61,10 @@ pub fn Windings.undone_since(self, earlier: Windings) -> List<Winding> {
 
 // The way to go round this table to undo a winding, if the last winding is round it.
 pub fn Windings.turn_to_undo(self, cloth: Cloth) -> Turn? {
+  claim every turn: Turn {
+    (result == turn) == (with_winding(@list, Winding { cloth, turn }).size < @list.size)
+  }
+
   last = try @list.last()
   if last.cloth == cloth { last.turn.opposite() } else { none }
 }

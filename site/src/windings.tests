@@ -1,8 +1,10 @@
-fn left_of(added: [Winding]) -> List<Winding> {
+fn windings_from(added: [Winding]) -> Windings {
   var windings = Windings()
   for winding in added { windings.add(winding) }
-  windings.list
+  windings
 }
+
+fn left_of(added: [Winding]) -> List<Winding> { windings_from(added).list }
 
 test "neighboring opposites round one table cancel, from the inside out" {
   expect left_of([cw(:jade), ccw(:jade)]).is_empty()
@@ -25,4 +27,11 @@ test "opposites with another winding between them don't cancel" {
 test "any tangle comes out when it's retraced" (tangle: List<Winding>) {
   way_back = tangle.reversed().map(winding => Winding { ..winding, turn: winding.turn.opposite() })
   expect left_of(tangle + way_back).is_empty()
+}
+
+test "what has come undone is listed from the cart's end, and a new winding hides none of it" {
+  earlier = windings_from([cw(:plum), cw(:jade), ccw(:chili)])
+  expect windings_from([cw(:plum), cw(:ginger), ccw(:chili)]).undone_since(earlier)
+    == [ccw(:chili), cw(:jade)]
+  expect windings_from(earlier.list + [cw(:jade)]).undone_since(earlier).is_empty()
 }

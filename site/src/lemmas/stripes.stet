@@ -79,3 +79,20 @@ proof fn two_steps_as_one(list: [Winding], tables: [Table], a: Point, corner: Po
     }
   }
 }
+
+spec fn begin_alike(a: [Winding], b: [Winding], count: Int) -> Bool {
+  count <= a.size and count <= b.size and every i in 0..count { a[i] == b[i] }
+}
+
+// A winding that a step doesn't go against stays on the list, and so does everything under it.
+proof fn keeps_the_rest(list: [Winding], tables: [Table], a: Point, b: Point, at: Int) {
+  require 0 <= at < list.size
+  claim goes_against(list[at], tables, a, b)
+    or begin_alike(after_step(list, tables, a, b), list, at + 1)
+
+  last = tables.last() else return
+  others = tables[..tables.size - 1]
+  backed = with_winding(list, Winding { cloth: last.cloth, turn: :counterclockwise })
+  keeps_the_rest(list, others, a, b, at)
+  if at < backed.size { keeps_the_rest(backed, others, a, b, at) }
+}
