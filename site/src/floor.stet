@@ -20,6 +20,19 @@ pub const door = Point { x: 0, y: 0 }
 
 pub data Table { key cloth: Cloth, center: Point }
 
+// A winding names its table by the cloth, so if two shared one, their windings would cancel.
+pub fn have_own_cloths(tables: [Table]) -> Bool {
+  claim result == every later in 0..tables.size {
+    every earlier in 0..later { tables[earlier].cloth != tables[later].cloth }
+  }
+
+  for later, table in tables {
+    if tables[..later].any(earlier => earlier.cloth == table.cloth) { return false }
+  }
+
+  true
+}
+
 // Motion is worked out in floats, and then rounded to a Point.
 pub type Vector = Vec2<F64>
 

@@ -1,4 +1,4 @@
-import ./helpers { at }
+import ./helpers { at, two_tables }
 
 const jade = Table { cloth: :jade, center: Point { x: 0, y: 4000 } }
 
@@ -18,4 +18,8 @@ test "a stretch that points at a table is clear if it stops short" {
 
 test "a place outside the room is rounded to its wall" {
   expect Point.nearest(vec2(-9000.0, 1200.6)) == at(-6500, 1201)
+}
+
+test "two tables may not share a cloth" {
+  expect have_own_cloths(two_tables) and not have_own_cloths(two_tables + [jade])
 }

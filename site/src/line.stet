@@ -1,6 +1,8 @@
 // The path that the line takes from the door to the cart. Only this file can change it, and it
 // refuses any change that would pull the line through a table.
-import ./floor { Point, Table, distance, door, is_open }
+import ./floor {
+  Point, Table, distance, door, have_own_cloths, is_open, spot_distance, table_radius,
+}
 import ./stripes { after_step, in_order, is_outside, windings_of }
 import ./windings { Windings }
 
@@ -9,14 +11,15 @@ pub type Line {
   pub readonly points: List<Point>,
   pub readonly windings: Windings,
 }
-  claim in_order(@tables)
+  claim in_order(@tables) and have_own_cloths(@tables)
   claim @points.size >= 1 and @points[0] == door
   claim every i in 1..@points.size { is_open(@tables, @points[i - 1], @points[i]) }
   // The list that's kept is always the one that the line on the floor spells out.
   claim @windings.list == windings_of(@points, @tables)
 
 pub fn Line.new(take tables: List<Table>) -> Line {
-  require stripes.are_in_order(tables)
+  require stripes.are_in_order(tables) and have_own_cloths(tables)
+  claim result.tables == tables
 
   Line { tables, points: [door], windings: Windings() }
 }
@@ -102,4 +105,14 @@ fn can_bend(tables: [Table], a: Point, corner: Point, b: Point) -> Bool {
 
 fn holds_no_table(tables: [Table], a: Point, corner: Point, b: Point) -> Bool {
   tables.all(table => is_outside(table, a, corner, b))
+}
+
+// No spot on the line is ever on a table. This owes nothing to `is_open`, which the code and the
+// Line's claim share.
+pub proof fn touches_no_table(line: Line, table: Table, at: Int, part: Int, whole: Int) {
+  require line.tables.has(table) and 0 < at < line.points.size and 0 <= part <= whole and whole > 0
+  claim spot_distance(table.center, line.points[at - 1], line.points[at], part, whole)
+    > table_radius * table_radius * whole * whole
+
+  floor.clear_all_along(table, line.points[at - 1], line.points[at], part, whole)
 }

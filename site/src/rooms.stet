@@ -48,6 +48,8 @@ const settling_steps = 300
 // Makes a tight line that has the given windings. For each one it's led out from the door, round
 // the back of the table and home again.
 pub fn Room.tangle(self, windings: [Winding]) -> Line {
+  claim result.tables == @tables and result.end() == @start
+
   var line = Line(@tables)
   for point in windings.flat_map(winding => @trip_round(winding)) + [@start] {
     if not line.lead_to(point) { panic("a table is out of sight of the door") }

@@ -29,6 +29,10 @@ pub fn Scores.record(edit self, title: Str, score: Score) {
     @best.get(name) is some(kept) and is_as_good(kept, before)
   }
 
+  // Nothing is made up, and no other lunch's score changes.
+  claim @best.get(title) is some(kept) and is_earned(kept, score, (old @best).get(title) else score)
+  claim every name, kept in @best { name == title or (old @best).get(name) == kept }
+
   previous = @best.get(title) else score
   @best[title] = Score {
     ticks: min(previous.ticks, score.ticks),
@@ -37,6 +41,11 @@ pub fn Scores.record(edit self, title: Str, score: Score) {
 }
 
 spec fn is_as_good(a: Score, b: Score) -> Bool { a.ticks <= b.ticks and a.bumps <= b.bumps }
+
+spec fn is_earned(kept: Score, a: Score, b: Score) -> Bool {
+  (kept.ticks == a.ticks or kept.ticks == b.ticks)
+    and (kept.bumps == a.bumps or kept.bumps == b.bumps)
+}
 
 pub fn Scores.stars(self, lunch: Lunch) -> Int {
   best = @best.get(lunch.title) else return 0

@@ -38,6 +38,42 @@ pub fn crossing(table: Table, a: Point, b: Point) -> Turn? {
   }
 }
 
+// Take the spot that's `part / whole` of the way from `a` to `b`, and the ray from the door through
+// the table. This is how far the spot is to the side of that ray, and how far along it beyond the
+// table, both scaled up to keep them in integers. The stripe is where they're zero and positive.
+pub spec fn beside_and_beyond(
+  center: Point,
+  a: Point,
+  b: Point,
+  part: Int,
+  whole: Int,
+) -> (Int, Int) {
+  x = (a.x - center.x) * whole + (b.x - a.x) * part
+  y = (a.y - center.y) * whole + (b.y - a.y) * part
+  (center.x * y - center.y * x, center.x * x + center.y * y)
+}
+
+// `crossing` means what it says. A step from one side of the ray to the other is a winding just if
+// it meets the ray behind the table, and no other step is.
+pub proof fn crossing_is_behind_the_table(table: Table, a: Point, b: Point, part: Int, whole: Int) {
+  require table.center.y > 0 and whole > 0
+  require beside_and_beyond(table.center, a, b, part, whole).0 == 0
+
+  spec is_behind = beside_and_beyond(table.center, a, b, part, whole).1 > 0
+  spec from = beside_and_beyond(table.center, a, b, 0, 1).0
+  spec to = beside_and_beyond(table.center, a, b, 1, 1).0
+  claim (crossing(table, a, b) == :clockwise) == (is_behind and from <= 0 < to)
+  claim (crossing(table, a, b) == :counterclockwise) == (is_behind and to <= 0 < from)
+
+  center = table.center
+  beyond = beside_and_beyond(center, a, b, part, whole).1
+  scale = whole * (center.x * center.x + center.y * center.y)
+  prove scale > 0
+  prove cross(center, a, b) * scale == beyond * (to - from)
+  sign_of_product(cross(center, a, b), scale)
+  sign_of_product(beyond, to - from)
+}
+
 // Adds the windings of a straight step, in the order that it makes them.
 pub fn wind(edit windings: Windings, tables: [Table], a: Point, b: Point) {
   claim windings.list == after_step((old windings).list, tables, a, b)
