@@ -68,6 +68,9 @@ pub type Game {
   claim @line.end() == Point.nearest(@cart.position)
 
 pub fn Game.new(lunch: Lunch) -> Game {
+  claim result.phase == :waiting and result.undoings.is_empty()
+  claim result.line.tables == lunch.room.tables
+
   line = lunch.room.tangle(lunch.tangle)
   Game {
     line,

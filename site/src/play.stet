@@ -17,6 +17,9 @@ pub var is_paused = false
 pub live saved = storage.slot("scores", Scores {})
 pub live can_steer = @current.phase is :waiting | :unwinding
 
+// The recording's proofs hold as long as every tick of this game, and no other, goes through it.
+tested claim @recording.length() == @current.clock
+
 pub fn start(take chosen: Lunch) {
   @current = Game(chosen)
   @lunch = chosen

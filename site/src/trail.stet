@@ -5,6 +5,7 @@ import ./floor { Vector }
 pub data Pose { position: Vector, heading: F64 }
 
 pub type Trail { pub readonly points: List<Vector>, distances: List<F64> }
+  claim @points.size >= 2 and @distances.size == @points.size
 
 pub fn Trail.new(take points: List<Vector>) -> Trail {
   require points.size >= 2
