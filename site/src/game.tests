@@ -1,6 +1,6 @@
 import random
 import ./cart { direction }
-import ./helpers { at, retracing_push, unwound }
+import ./helpers { at, distances_along, retracing_push, unwound, way_outside }
 import ./lunches { menu }
 import ./rooms { Room }
 
@@ -98,4 +98,21 @@ test "a line that's straight from the start is served on the tick of the first p
   expect idle.line.is_straight() and idle.phase == :waiting
   won = pushed(idle, vec2(1.0, 0.0), 1)
   expect won.phase == :serving and won.clock == 1
+}
+
+test "all through each lunch, customers stand in turn along the line and out into the street" {
+  var game = Game(menu[each(0..6)]), most_outside = 0
+  while game.phase != :served {
+    game = pushed(game, retracing_push(game), 5)
+    trail = game.queue_trail()
+    places = game.queue.waiting.map(customer => trail.pose_at(F64(customer.behind_cart)).position)
+    route = game.line.points.reversed().map(point => point.vector()) + way_outside
+    for i, distance in distances_along(route, places) {
+      expect distance.is_near(F64(game.queue.waiting[i].behind_cart), 1.0)
+    }
+
+    most_outside = max(most_outside, places.count(place => place.y < 0.0))
+  }
+
+  expect most_outside > 10
 }

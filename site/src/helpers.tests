@@ -1,3 +1,4 @@
+import vectors { vec2 }
 import ./floor { Across, Down, Point, Table, Vector }
 import ./game { Game }
 import ./line { Line }
@@ -25,4 +26,32 @@ pub fn retracing_push(game: Game) -> Vector {
 pub fn unwound(take game: Game) -> Game {
   while game.phase is :waiting | :unwinding { game.tick(retracing_push(game)) }
   game
+}
+
+// From the door, people queue out past the doormat and then along the pavement, clear of the wall.
+pub const way_outside: List<Vector> = [
+  vec2(0.0, -400.0), vec2(280.0, -680.0), vec2(99_000.0, -680.0),
+]
+
+// Walks the route once, and says how far it had gone when it met each place. It fails the test if
+// a place is off the route or out of turn. This owes nothing to Trail, which puts people in place.
+pub fn distances_along(route: [Vector], places: [Vector]) -> List<F64> {
+  var found = List<F64>(), walked = 0.0
+  for i in 1..route.size {
+    stretch = route[i] - route[i - 1]
+    way = stretch.normalize_or_zero()
+    while places.get(found.size) is some(place) {
+      along = (place - route[i - 1]).dot(way).clamp(0.0, stretch.length())
+
+      // The picture is drawn to the nearest millimeter.
+      is_here = (route[i - 1] + way * along - place).length() < 1.0
+      if not is_here or walked + along < (found.last() else 0.0) - 1.0 { break }
+      found.push(walked + along)
+    }
+
+    walked += stretch.length()
+  }
+
+  expect found.size == places.size
+  found
 }

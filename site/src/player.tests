@@ -2,6 +2,7 @@
 import test_tabs { BrowserTab, css, open_tab, role, wait }
 import vectors { vec2 }
 import ./floor { Vector }
+import ./helpers { distances_along, way_outside }
 import ./trail { Trail }
 
 // Sound moves a test to Chromium, where a whole lunch takes a minute.
@@ -36,16 +37,43 @@ pub fn point_at(tab: BrowserTab, place: Vector) {
   tab.point_at(role(:img, "The dining room"), place.x, place.y)
 }
 
-// The corners of the line as it's drawn, from the door to the cart.
-pub fn drawn_line(tab: BrowserTab) -> List<Vector> {
-  path = tab.attribute(css(".ribbon"), "d") else panic("there's no line")
+pub fn corners_of(tab: BrowserTab, target: Str) -> List<Vector> {
+  path = tab.attribute(target, "d") else panic("that isn't a path")
   path.split('L').list().map(read_pair)
+}
+
+// The corners of the line as it's drawn, from the door to the cart.
+pub fn drawn_line(tab: BrowserTab) -> List<Vector> { corners_of(tab, css(".ribbon")) }
+
+// Where the customers who wait are drawn. It fails the test unless they're all who are left of
+// `total`, and stand in ticket order, apart, along the drawn line or outside.
+pub fn customers_in_turn(tab: BrowserTab, total: Int) -> List<Vector> {
+  served = tab.count(css(".diner"))
+  tickets = List.filled_by(total - served, i => "{served + i + 1}")
+  expect tab.texts(css(".customer")).reversed() == tickets
+
+  line = drawn_line(tab)
+  expect line.first() == vec2(0.0, 0.0) and line.last() == cart_position(tab)
+  places = tickets.map(ticket => position_of(tab, css(".customer", text: ticket)))
+  var nearest = 700.0
+  for distance in distances_along(line.reversed() + way_outside, places) {
+    expect distance > nearest - 2.0
+    nearest = distance + 430.0
+  }
+
+  places
 }
 
 // Steers the cart back along its line with the arrow keys, until the line is straight.
 pub fn unwind(tab: BrowserTab) {
+  unwind_watching(tab, () => {})
+}
+
+// This also takes a look before each tenth of a second, and once the line is straight.
+pub fn unwind_watching(tab: BrowserTab, look: fn()) {
   tab.set_frame_rate(10)
   for _ in 0..600 {
+    look()
     if tab.count(css(".ribbon.straight")) == 1 { return }
     target = Trail(drawn_line(tab).reversed()).pose_at(800.0).position
     keys = keys_along((target - cart_position(tab)).normalize_or_zero())

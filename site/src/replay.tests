@@ -1,6 +1,10 @@
 import test_tabs { BrowserTab, becomes_true, css, wait }
 import vectors { vec2 }
-import ./player { cart_position, drawn_line, figures, hold, open_muted, unwind }
+import ./floor { Vector }
+import ./player {
+  cart_position, customers_in_turn, drawn_line, figures, hold, open_muted, position_of, unwind,
+  unwind_watching,
+}
 
 with test_tabs
 
@@ -75,4 +79,41 @@ test "the replay leaves out a false start, and lists when each winding came undo
   }
 
   expect listed.size == 2
+}
+
+data Picture {
+  figures: List<Text>,
+  rail: List<Text>,
+  line: List<Vector>,
+  customers: List<Vector>,
+  tea_cart: Vector,
+}
+
+fn picture_of(tab: BrowserTab) -> Picture {
+  Picture {
+    figures: figures(tab),
+    rail: tab.texts(css(".rail li")),
+    line: drawn_line(tab),
+    customers: customers_in_turn(tab, 33),
+    tea_cart: position_of(tab, css(".tea-cart")),
+  }
+}
+
+test "the replay draws what the game drew, with everyone in their places" {
+  set_time_limit(120s)
+  tab = open_muted()
+
+  // This lunch has a bump in it, and each frame after this is six ticks.
+  tab.set_frame_rate(10)
+  wait(200ms)
+  hold(tab, "up", 1s)
+  var seen = List<Picture>()
+  unwind_watching(tab, () => seen.push(picture_of(tab)))
+  expect seen.size > 50 and figures(tab)[2] != "0"
+  wait(5s)
+  tab.click("Watch the replay")
+  for i in reverse 0..seen.size - 1 by 4 {
+    tab.type("Replay time", "{tenths(seen[i].figures[1]) * 6}")
+    expect picture_of(tab) == seen[i]
+  }
 }

@@ -1,5 +1,7 @@
 import test_tabs { css, open_tab, wait }
-import ./player { cart_position, drawn_line, hold, position_of }
+import ./player {
+  cart_position, customers_in_turn, drawn_line, hold, open_muted, position_of, unwind_watching,
+}
 
 with test_tabs
 
@@ -21,6 +23,19 @@ test "customers are drawn along the line in ticket order, and off the tables" {
   }
 
   expect corners.size < 5
+}
+
+test "customers are drawn in turn all through a lunch, in the street and while they're served" {
+  set_time_limit(120s)
+  tab = open_muted()
+  unwind_watching(tab, () => { _ = customers_in_turn(tab, 33) })
+  expect customers_in_turn(tab, 33).count(place => place.y == -680.0) > 10
+  for _ in 0..40 {
+    wait(100ms)
+    _ = customers_in_turn(tab, 33)
+  }
+
+  expect tab.count(css(".diner")) == 33
 }
 
 test "the tea cart and its line keep moving before the player has started" {
