@@ -14,8 +14,12 @@ pub fn open_muted() -> BrowserTab {
 
 pub fn figures(tab: BrowserTab) -> List<Text> { tab.texts(css(".receipt dd")) }
 
+pub fn numbers_in(text: Str) -> List<F64> {
+  text.words().list().filter_map(word => word.to_float())
+}
+
 fn read_pair(text: Str) -> Vector {
-  [x, y] = text.words().list().filter_map(word => word.to_float()) else panic("that isn't a pair")
+  [x, y] = numbers_in(text) else panic("that isn't a pair")
   vec2(x, y)
 }
 
@@ -23,6 +27,24 @@ fn read_pair(text: Str) -> Vector {
 pub fn position_of(tab: BrowserTab, target: Str) -> Vector {
   transform = tab.attribute(target, "transform") else panic("there's no transform")
   read_pair(transform.cut(')').0.replace("translate(", ""))
+}
+
+// Where a point that's drawn inside an element ends up, once its transform has been applied.
+pub fn seen_through(tab: BrowserTab, target: Str, point: Vector) -> Vector {
+  transform = tab.attribute(target, "transform") else panic("there's no transform")
+  var place = point
+  for step in transform.split(')').list().reversed() {
+    (name, some(numbers)) = step.cut('(') else continue
+    place = match (name.trim(), numbers_in(numbers)) {
+      ("translate", [x, y]) => place + vec2(x, y)
+      ("scale", [x, y]) => vec2(place.x * x, place.y * y)
+      ("rotate", [degrees]) =>
+        place.rotate(vec2(degrees.to_radians().cos(), degrees.to_radians().sin()))
+      else => panic("that transform isn't known")
+    }
+  }
+
+  place
 }
 
 pub fn cart_position(tab: BrowserTab) -> Vector { position_of(tab, css(".cart")) }

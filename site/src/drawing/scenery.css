@@ -15,7 +15,6 @@
 .next .runner { stroke-width: 420 }
 .next .stitches { opacity: 0 }
 .arrows { stroke-width: 70; stroke-linecap: round; stroke-linejoin: round }
-.arrows.counterclockwise { scale: 1 -1 }
 
 .shadow { fill: #5b3a1a; opacity: 0.22 }
 .cloth { fill: var(--cloth) }

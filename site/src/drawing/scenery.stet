@@ -52,7 +52,7 @@ pub view Stripe(table: Table, to_cross: Turn?) {
     <path class="runner" d="M 0 0 H 6000"/>
     <path class="stitches" d="M 0 0 H 6000"/>
     if to_cross is some(turn) {
-      <g class="arrows {turn.name}">
+      <g class="arrows {turn.name}" transform="scale(1 {if turn == :clockwise { 1 } else { -1 }})">
         for x in 900..6000 by 600 { <path d="M {x - 130} -60 l 130 130 l 130 -130"/> }
       </g>
     }
