@@ -117,3 +117,55 @@ test "the replay draws what the game drew, with everyone in their places" {
     expect picture_of(tab) == seen[i]
   }
 }
+
+fn replay_clock(tab: BrowserTab) -> Int {
+  tab.value("Replay time").to_int() else panic("that isn't a time")
+}
+
+// Finds the tick on which the rail loses a winding, within the tenth of a second that's listed.
+fn tick_of_undoing(tab: BrowserTab, index: Int) -> Int {
+  listed = tenths(tab.texts(css(".replay small"))[index])
+  for tick in listed * 6..listed * 6 + 6 {
+    tab.type("Replay time", "{tick}")
+    if tab.count(css(".rail li")) == 1 - index { return tick }
+  }
+
+  panic("nothing came undone then")
+}
+
+test "the replay runs at 2.5 times the game's speed, and at 0.6 within 0.6 seconds of an undoing" {
+  set_time_limit(120s)
+  tab = open_replay()
+  undoings = [tick_of_undoing(tab, 0), tick_of_undoing(tab, 1)]
+  tab.type("Replay time", "0")
+
+  // In a frame the game would take six ticks, so the replay takes 15, or 3.6 on average.
+  tab.set_frame_rate(10)
+  tab.click("Play the replay")
+  expect becomes_true(1s, () => replay_clock(tab) > 0)
+  var steps = Set<Int>()
+  loop {
+    before = replay_clock(tab)
+    wait(100ms)
+    if tab.is_visible("Play the replay") { break }
+    is_near = undoings.any(undoing => (undoing - before).abs() <= 36)
+    step = replay_clock(tab) - before
+    expect if is_near { step is 3 | 4 } else { step == 15 }
+    steps.add(step)
+  }
+
+  expect steps.size == 3
+}
+
+test "P pauses the replay, and the keys that steer leave it alone" {
+  set_time_limit(120s)
+  tab = open_replay()
+  wait(500ms)
+  tab.press("p")
+  (paused_at, place) = (replay_clock(tab), cart_position(tab))
+  hold(tab, "a", 500ms)
+  expect paused_at > 0 and replay_clock(tab) == paused_at and cart_position(tab) == place
+  tab.press("p")
+  wait(500ms)
+  expect replay_clock(tab) > paused_at
+}
