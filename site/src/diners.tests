@@ -1,4 +1,5 @@
 import vectors { vec2 }
+import ./cart
 import ./helpers { two_tables }
 
 test "a diner reaches a seat without walking over a table" {
@@ -9,4 +10,11 @@ test "a diner reaches a seat without walking over a table" {
   }
 
   expect (diner.position - diner.seat(two_tables)).length() < 1.0
+}
+
+test "a diner whose seat is under the cart stands beside it" {
+  var diner = Diner { ticket: 1, position: vec2(-5000.0, 4000.0) }
+  cart_center = diner.seat(two_tables) + vec2(200.0, 300.0)
+  for _ in 0..900 { diner.walk(two_tables, cart_center) }
+  expect (diner.position - cart_center).length() > cart.radius
 }

@@ -24,3 +24,8 @@ test "a second is sixty ticks on any screen" {
   for frame in 1..=rate { ticks += ticker.ticks_due(F64(frame) * 1000.0 / F64(rate)) }
   expect ticks == 60
 }
+
+test "a long gap between frames plays only a tenth of a second" {
+  var ticker = Ticker(0.0)
+  expect ticker.ticks_due(60_000.0) == 6
+}

@@ -30,6 +30,26 @@ test "hitting a wall is one bump, however long the cart leans on it" {
   expect pushed(Game(menu[0]), vec2(-1.0, 0.0), 300).bumps == 1
 }
 
+test "a second hit is another bump, unless the cart is still shaking from the first" {
+  (up, corner) = (vec2(0.0, -1.0), vec2(-1.0, -1.0))
+  once = pushed(Game(menu[0]), up, 60)
+  expect once.bumps == 1 and pushed(pushed(once, -up, 40), up, 90).bumps == 2
+
+  // This hits the two walls of a corner, one just after the other.
+  room = Room { ..rooms.two_tables, start: at(-4500, 1600) }
+  cornered = pushed(Game(Lunch { ..menu[0], room }), corner, 120)
+  expect cornered.bumps == 1 and (cornered.cart.position - vec2(-6080.0, 420.0)).length() < 1.0
+}
+
+test "being run into by the tea cart is a bump only if the dumpling cart was moving" {
+  // The tea cart, with nobody behind it, is coming up the right side of the room.
+  room = Room { ..rooms.two_tables, start: at(5200, 2600) }
+  start = pushed(Game(Lunch { ..menu[0], room, drinkers: 0 }), no_push, 200)
+  expect pushed(start, vec2(0.0, 1.0), 55).bumps == 1
+  nudged = pushed(pushed(start, vec2(0.0, 0.01), 1), no_push, 180)
+  expect nudged.bumps == 0 and nudged.cart.position != start.cart.position
+}
+
 test "the tea line closes an aisle, and opens it again once it has gone by" {
   // The drinkers are walking down the middle aisle, and the last is two seconds from the cart.
   room = Room { ..rooms.two_tables, start: at(-1000, 4000) }
@@ -40,11 +60,12 @@ test "the tea line closes an aisle, and opens it again once it has gone by" {
 
 test "driving the wrong way winds the line up until it holds the cart back" {
   var game = Game(menu[0])
-  chili = game.line.tables[1].center.vector()
+  (chili, start) = (game.line.tables[1].center.vector(), game.line.length())
   for _ in 0..30 * ticks_per_second {
     inward = (chili - game.cart.position).normalize_or_zero()
     game.tick(inward + inward.perpendicular())
-    expect game.line.length() < game.longest_line + 3000
+    expect game.line.length() < start + 21_000
+    expect game.is_stretched() == (game.line.length() >= start + 20_000)
   }
 
   expect game.is_stretched() and game.line.windings.list.size > 3
@@ -115,4 +136,39 @@ test "all through each lunch, customers stand in turn along the line and out int
   }
 
   expect most_outside > 10
+}
+
+test "there's a customer for each 60 cm of line, up to the 99 that a ticket has room for" {
+  games = menu.map(lunch => Game(lunch))
+  expect games.all(game => game.queue.waiting.size == min(game.line.length() / 600, 99))
+  expect games.any(game => game.line.length() / 600 > 99)
+}
+
+test "a winning cart brakes, and each customer is served beside it and goes to a table" {
+  var game = unwound(Game(menu[each(0..6)]))
+  won_at = game.cart.position
+  expect (pushed(game, no_push, 30).cart.position - won_at).length() < 600.0
+  while game.phase == :serving {
+    (served, front) = (game.diners.size, game.queue.waiting.first()?.behind_cart)
+    game.tick(vec2(1.0, 0.0))
+    if game.diners.size > served {
+      expect front is some(behind_cart) and behind_cart < 1000
+      expect (game.diners[served].position - game.cart.position).length() < 701.0
+    }
+  }
+
+  seated = pushed(game, no_push, 10 * ticks_per_second)
+  for table in seated.line.tables {
+    near = seated.diners.count(diner => (diner.position - table.center.vector()).length() < 2000.0)
+    expect near >= seated.diners.size / seated.line.tables.size
+  }
+}
+
+test "a winning cart stops short of a place where a table would bend the line" {
+  // The door can only just see past Jade, and the cart is rolling toward the table's shadow.
+  room = Room { ..rooms.two_tables, start: at(2450, 5200) }
+  var game = unwound(Game(Lunch { ..menu[0], room, tangle: [] }))
+  game.cart.velocity = vec2(3000.0, 0.0)
+  stopped = pushed(game, no_push, 10)
+  expect stopped.cart.velocity == no_push and stopped.cart.position.x < 2520.0
 }

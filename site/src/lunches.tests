@@ -14,6 +14,11 @@ test "a surprise has more windings than tables" (seed: u32) {
   expect lunch.room.tables.size < lunch.tangle.size <= 8
 }
 
+test "a surprise winds no table more than twice" (seed: u32) {
+  tangle = surprise(seed).tangle
+  expect tangle.all(winding => tangle.count(other => other.cloth == winding.cloth) <= 2)
+}
+
 test "a surprise can be unwound by driving" {
   lunch = surprise(each(0..20))
   game = Game(lunch)
