@@ -26,3 +26,17 @@ test "when the room is on its side, the left key pushes toward the door's wall" 
   hold(tab, "left", 300ms)
   expect cart_position(tab).x == -1300.0 and cart_position(tab).y < 1200.0
 }
+
+test "the room is drawn where the pointer takes it to be, upright or on its side" {
+  set_time_limit(120s)
+
+  // These are the cart's place as shares of the picture. On its side, the door is on the left, and
+  // what was the left of the room is at the bottom.
+  (width, across, down) =
+    each((1280, 5420.0 / 13440.0, 2380.0 / 9300.0), (390, 2380.0 / 9300.0, 8020.0 / 13440.0))
+  tab = open_tab("/")
+  tab.resize(width, 800)
+  (room, cart) = (tab.bounding_box(role(:img, "The dining room")), tab.bounding_box(css(".halo")))
+  expect ((cart.x + cart.width / 2.0 - room.x) / room.width).is_near(across, 0.005)
+  expect ((cart.y + cart.height / 2.0 - room.y) / room.height).is_near(down, 0.005)
+}

@@ -1,0 +1,89 @@
+import test_tabs { BrowserTab, css, role, wait }
+import ./player { cart_position, corners_of, figures, hold, open_muted, point_at, unwind }
+
+with test_tabs
+
+const start = vec2(-1300.0, 1300.0)
+
+fn touch(tab: BrowserTab, place: Vector, finger: Int = 1) {
+  tab.finger_down(role(:img, "The dining room"), place.x, place.y, finger: finger)
+}
+
+fn is_tugged_to(tab: BrowserTab, place: Vector) -> Bool {
+  [from, to] = corners_of(tab, css(".tug path")) else return false
+
+  // A pixel is about 15 mm.
+  from == cart_position(tab) and (to - place).length() < 30.0
+}
+
+test "W, A, S and D push just as the arrow keys do" {
+  (letter, arrow) = each(("w", "up"), ("a", "left"), ("s", "down"), ("d", "right"))
+  tab = open_muted()
+  tab.set_frame_rate(10)
+  wait(200ms)
+  hold(tab, arrow, 400ms)
+  by_arrow = cart_position(tab)
+  tab.click("Start over")
+  hold(tab, letter, 400ms)
+  expect cart_position(tab) == by_arrow and by_arrow != start
+}
+
+test "a key that's pressed with Control, Alt or Command is left to the browser" {
+  tab = open_muted()
+  tab.key_down(each("ctrl", "alt", "meta"))
+  hold(tab, "s", 300ms)
+  expect cart_position(tab) == start
+}
+
+test "letting go of Command lets go of every key, since a Mac wouldn't report them" {
+  tab = open_muted()
+  tab.key_down("left")
+  hold(tab, "meta", 250ms)
+  wait(1s)
+  expect start.x > cart_position(tab).x > -2000.0
+}
+
+test "the cart follows a pointer that's dragged, and a press carries on after a pause" {
+  set_time_limit(120s)
+  tab = open_muted()
+  tab.set_frame_rate(10)
+  hold(tab, "left", 300ms)
+  tab.click("Pause")
+  point_at(tab, vec2(-2000.0, 1300.0))
+  tab.pointer_down()
+  point_at(tab, vec2(-4000.0, 1800.0))
+  wait(4s)
+  expect is_tugged_to(tab, vec2(-4000.0, 1800.0))
+  expect (cart_position(tab) - vec2(-4000.0, 1800.0)).length() < 100.0
+}
+
+test "the latest finger steers, until it lifts or the touch is interrupted" {
+  set_time_limit(120s)
+  tab = open_muted()
+  tab.set_frame_rate(10)
+  touch(tab, vec2(3000.0, 1000.0))
+  touch(tab, vec2(-4000.0, 1300.0), finger: 2)
+  tab.finger_move(role(:img, "The dining room"), 2000.0, 2000.0)
+  tab.finger_up()
+  wait(300ms)
+  expect is_tugged_to(tab, vec2(-4000.0, 1300.0))
+  tab.cancel_touch()
+  expect tab.count(css(".tug")) == 0
+}
+
+test "once the line is straight, nothing pushes the cart or pauses the serving" {
+  set_time_limit(120s)
+  tab = open_muted()
+  expect tab.count(css(".steerable")) == 1
+  unwind(tab)
+  time = figures(tab)[1]
+  expect tab.count(css(".steerable")) == 0 and tab.is_disabled("Pause")
+  tab.press("p")
+  wait(5s)
+  parked = cart_position(tab)
+  hold(tab, "left", 500ms)
+  expect cart_position(tab) == parked and figures(tab)[1] == time
+  expect tab.count(css(".diner")) == 33
+    and tab.count(css(".steerable")) == 0
+    and tab.count(css(".curtain")) == 0
+}
