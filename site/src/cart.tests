@@ -47,3 +47,9 @@ test "the cart stays off the tables and inside the walls" {
 
   expect hardest > 1000.0
 }
+
+test "the cart bounces back at three tenths of the speed at which it hit" {
+  var cart = Cart { ..parked(), velocity: right * 1000.0 }
+  expect cart.bounce_off(vec2(600.0, 1000.0), 200.0).is_near(1000.0, 0.001)
+  expect (cart.velocity + right * 300.0).length() < 0.001 and cart.position.x.is_near(-20.0, 0.001)
+}

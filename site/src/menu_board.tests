@@ -19,10 +19,13 @@ test "a win earns the stars that it should, which outlast a reload" {
   unwind(tab)
   time = figures(tab)[1]
   expect tab.texts(css(".met")) == ["Earned: Straighten the line", "Earned: Take under 15 seconds"]
+  expect tab.texts(css(".receipt li:has(.earned)")) == tab.texts(css(".met"))
   tab.click("Next lunch")
+  expect tab.texts(css(`nav [aria-current="true"] .title`)) == ["Second Helping"]
   expect tab.texts(css(".receipt h2")) == ["Second Helping"] and tab.count(css(".met")) == 0
   tab.reload()
   expect tab.texts(css("nav small")) == [time] and tab.count(css("nav .earned")) == 2
+  expect tab.attribute(css("nav button:first-of-type .stars"), "aria-label") == "2 stars"
 }
 
 test "a surprise stays the same when it's started over, and changes when it's ordered again" {
@@ -43,4 +46,15 @@ test "lunch is still served if the scores can't be read or saved" {
   unwind(tab)
   wait(5s)
   expect tab.is_visible("All 33 customers were served, in the order that they came.")
+}
+
+test "the lunch after a surprise is another surprise" {
+  set_time_limit(120s)
+  tab = open_muted()
+  tab.click("Chef's Surprise")
+  first = tab.attribute(css(".ribbon"), "d")
+  unwind(tab)
+  tab.click("Next lunch")
+  expect tab.texts(css(".receipt h2")) == ["Chef's Surprise"] and figures(tab)[1] == "0:00.0"
+  expect tab.attribute(css(".ribbon"), "d") != first
 }

@@ -19,6 +19,10 @@ fn read_tag(tab: BrowserTab, tag: Str) -> Text {
   shown
 }
 
+fn read_tags(tab: BrowserTab, tags: Str) -> List<Text> {
+  List.filled_by(tab.count(css(tags)), i => read_tag(tab, "{tags}:nth-child({i + 1})"))
+}
+
 test "each winding's icon goes round the way that the winding does" {
   tab = open_tab("/")
   tab.click(css("nav .title", text: "The Pretzel"))
@@ -35,10 +39,7 @@ test "a winding that has just come undone is shown beside its opposite" {
   tab = open_muted()
   var shown = List<List<Text>>()
   unwind_watching(tab, () => {
-    pair = List.filled_by(
-      tab.count(css(".canceling .tag")),
-      i => read_tag(tab, ".canceling .tag:nth-child({i + 1})"),
-    )
+    pair = read_tags(tab, ".canceling .tag")
     if shown.last() != pair { shown.push(pair) }
   })
 
@@ -48,4 +49,18 @@ test "a winding that has just come undone is shown beside its opposite" {
     [],
     ["clockwise round Jade", "counterclockwise round Jade"],
   ]
+}
+
+test "the help's examples show the windings that it says they do" {
+  tab = open_tab("/")
+  tab.click("How to play")
+  examples = List.filled_by(3, i => read_tags(tab, ".examples > :nth-child({i + 1}) .tag"))
+  expect examples == [
+    ["clockwise round Jade", "counterclockwise round Jade"],
+    ["clockwise round Jade", "counterclockwise round Chili"],
+    ["clockwise round Jade", "clockwise round Chili", "counterclockwise round Jade"],
+  ]
+
+  expect tab.texts(css(".examples dd")).map(verdict => verdict == "These cancel.")
+    == [true, false, false]
 }

@@ -169,3 +169,27 @@ test "P pauses the replay, and the keys that steer leave it alone" {
   wait(500ms)
   expect replay_clock(tab) > paused_at
 }
+
+test "an undoing is ticked off on its own tick, and its button plays from just before it" {
+  set_time_limit(120s)
+  tab = open_replay()
+  index = each(0, 1)
+  tick = tick_of_undoing(tab, index)
+  expect tab.count(css(".replay .done")) == index + 1
+  expect position_of(tab, css(".burst")) == cart_position(tab)
+  expect tab.attribute("Replay time", "aria-valuetext") == tab.texts(css(".replay small"))[index]
+  tab.type("Replay time", "{tick - 1}")
+  expect tab.count(css(".replay .done")) == index
+  tab.click(css(".replay li:nth-child({index + 1}) button"))
+  expect replay_clock(tab) == tick - 36 and tab.is_visible("Pause the replay")
+}
+
+test "serving waits while the replay is open" {
+  set_time_limit(120s)
+  tab = open_replay()
+  wait(1s)
+  tab.click("Close the replay")
+  expect tab.count(css(".diner")) <= 1
+  wait(1s)
+  expect tab.count(css(".diner")) >= 9
+}

@@ -1,6 +1,7 @@
 import test_tabs { css, open_tab, wait }
 import ./player {
-  cart_position, customers_in_turn, drawn_line, hold, open_muted, position_of, unwind_watching,
+  cart_position, customers_in_turn, drawn_line, figures, hold, open_muted, position_of,
+  unwind_watching,
 }
 
 with test_tabs
@@ -36,6 +37,25 @@ test "customers are drawn in turn all through a lunch, in the street and while t
   }
 
   expect tab.count(css(".diner")) == 33
+
+  // The first two have carried their dumplings to different tables.
+  expect (position_of(tab, css(".ribbon + .diner")) - vec2(-2700.0, 4000.0)).length() < 800.0
+  expect (position_of(tab, css(".ribbon + .diner + .diner")) - vec2(2700.0, 4000.0)).length()
+    < 800.0
+}
+
+test "after ten minutes the room is closed, until the lunch is started over" {
+  set_time_limit(120s)
+  tab = open_muted()
+  tab.set_frame_rate(10)
+  hold(tab, "left", 300ms)
+  wait(599s)
+  expect not tab.is_visible("Closed")
+  wait(2s)
+  expect tab.is_visible("Closed") and figures(tab)[1] == "10:00.0"
+  expect tab.count(css(".diner")) == 0 and tab.stored(:local, "scores") is none
+  tab.click("Start over")
+  expect not tab.is_visible("Closed") and figures(tab)[1] == "0:00.0"
 }
 
 test "the tea cart and its line keep moving before the player has started" {

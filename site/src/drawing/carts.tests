@@ -1,7 +1,7 @@
 import test_tabs { BrowserTab, css, open_tab, wait }
 import vectors { vec2 }
 import ../floor { Vector }
-import ../player { hold, seen_through }
+import ../player { hold, open_muted, seen_through }
 
 with test_tabs
 
@@ -29,4 +29,13 @@ test "the casters are drawn swiveling to a push, and the body swinging round aft
   expect caster_ways(tab).all(way => way.dot(left) > body_way(tab).dot(left) + 0.1)
   hold(tab, "left", 1s)
   expect body_way(tab).dot(left) > 0.9 and caster_ways(tab).all(way => way.dot(left) > 0.9)
+}
+
+test "a bump shakes the cart for a moment" {
+  tab = open_muted()
+  expect tab.count(css(".cart.shaken")) == 0
+  hold(tab, "up", 1s)
+  expect tab.count(css(".cart.shaken")) == 1
+  wait(1s)
+  expect tab.count(css(".cart.shaken")) == 0
 }

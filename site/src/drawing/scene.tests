@@ -1,6 +1,9 @@
 import test_tabs { css, open_tab, wait }
+import vectors { vec2 }
 import ../helpers { distances_along }
-import ../player { cart_position, corners_of, drawn_line, open_muted, position_of, unwind_watching }
+import ../player {
+  cart_position, corners_of, drawn_line, open_muted, position_of, seen_through, unwind_watching,
+}
 import ../trail { Trail }
 
 with test_tabs
@@ -28,6 +31,8 @@ test "the tea cart is drawn on its track, with its line behind it" {
     List.filled_by(5, i => position_of(tab, css(".tea-ribbon" + " + .drinker".repeat(i + 1))))
   line = [position_of(tab, css(".tea-cart"))] + drinkers
   expect corners_of(tab, css(".tea-ribbon")) == line
+  nose = seen_through(tab, css(".tea-cart"), vec2(1.0, 0.0))
+  expect (nose - line[0]).dot((line[0] - line[1]).normalize_or_zero()) > 0.9
   distances = distances_along(track + track, line.reversed())
   expect (distances[5] - distances[0]).is_near(620.0 + 4.0 * 440.0, 3.0)
 }

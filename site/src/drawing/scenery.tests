@@ -67,6 +67,7 @@ test "each stripe is drawn from its table to the wall, straight away from the do
     (center, stripe) = (table.center.vector(), ".stripe.cloth-{table.cloth.name}")
     expect position_of(tab, css(".table.cloth-{table.cloth.name}", text: table.cloth.title))
       == center
+    expect tab.attribute(css(".table.cloth-{table.cloth.name} .cloth"), "r") == "560"
     path = tab.attribute(css("{stripe} .runner"), "d") else panic("there's no stripe")
     [x, y, far_x] = numbers_in(path) else panic("that isn't a straight stripe")
     end = seen_through(tab, css(stripe), vec2(far_x, y))
