@@ -26,6 +26,9 @@ var audio: AudioContext? = none
 pub fn toggle() { @muted.set(@is_on) }
 
 pub fn announce(before: Tally, now: Tally) {
+  claim if not old @is_on { ring never called }
+
+  if not @is_on { return }
   if now.windings < before.windings { ring([783.99, 1046.5], 0.5) }
   if now.windings > before.windings { ring([261.63, 220.0], 0.3) }
   if now.bumps > before.bumps { ring([92.5], 0.2) }
@@ -35,7 +38,6 @@ pub fn announce(before: Tally, now: Tally) {
 
 // Plays the notes in quick succession, and lets each fade for `seconds`.
 fn ring(frequencies: [F64], seconds: F64) {
-  if not @is_on { return }
   if @audio is none and window.supports("AudioContext") { @audio = AudioContext() }
   context = @audio else return
   for i, frequency in frequencies {
