@@ -36,6 +36,7 @@ pub fn Line.is_straight(self) -> Bool {
   claim result == (@points == [door, @end()])
   claim if result { @windings.list.is_empty() }
 
+  // Every stripe points away from the door, so one stretch from the door crosses none.
   proof stripes.straight_has_no_windings(@tables, @end())
   @points.size == 2
 }

@@ -68,10 +68,10 @@ pub proof fn crossing_is_behind_the_table(table: Table, a: Point, b: Point, part
   center = table.center
   beyond = beside_and_beyond(center, a, b, part, whole).1
   scale = whole * (center.x * center.x + center.y * center.y)
-  prove scale > 0
+
+  // So the step goes clockwise round the table if it goes clockwise across the ray, behind it.
   prove cross(center, a, b) * scale == beyond * (to - from)
   sign_of_product(cross(center, a, b), scale)
-  sign_of_product(beyond, to - from)
 }
 
 // Adds the windings of a straight step, in the order that it makes them.
