@@ -16,39 +16,68 @@ tried only in Chromium.
 - Push the cart with the arrow keys or W, A, S and D, or press and hold on the floor. It's heavy, and
   its casters have to swivel before they roll. P pauses, R starts over, and ? shows the help.
 - A stripe runs from each table to the wall. Crossing one adds a winding to the list above the room,
-  or cancels the last one if that's its opposite. Arrows mark the stripe to cross next.
+  or cancels the last one if that's its opposite. Arrows mark the stripe to cross next, and point
+  the way to cross it. A yellow glow leads back along the line from the cart.
 - The tea cart never stops. Your customers slip through its line, but your cart bounces off it.
 - There are six lunches and a random one. Stars are for finishing, for beating a time and for not
   bumping anything. The six keep your best time and their stars, which may come from different tries.
 - The line holds the cart back once it has grown by 20 meters, and a lunch ends after ten minutes.
   When the line is too short for its customers, the last of them wait in the street.
+- The replay runs at 2.5 times the game's speed, and at 0.6 times within 0.6 seconds of an undoing.
 
 ## The rules, and what's proved
 
+The proofs are about the game's values, and cover each call that returns. None says that the page
+can't panic, or what it draws.
+
 **Only neighboring opposite windings round the same table cancel.** It's proved that a new winding
 either removes the last one, when that's its opposite, or joins the end of the list. The others stay
-as they are, and no pair that could cancel is left (windings.stet).
+as they are, and no pair that could cancel is left (windings.stet). A tick changes the list by just
+the stripes that the cart's own step crossed, so a cart that stays put changes nothing (game.stet).
+A step counts as a crossing just when it passes behind the table, as seen from the door
+(stripes.stet). That a room's tables are listed in order, each with its own cloth, is checked as a
+lunch starts. That each lunch starts with the windings that it's meant to have is only tested.
 
 **Tightening never pulls the line through a table.** It's proved that every part of the line, and not
 just its corners, is always clear of every table (floor.stet, line.stet). It can't hop over one
 either: tightening leaves both ends and the list of windings unchanged, and that list is always what
-you'd get by walking the line afresh from the door (stripes.stet, line.stet, tightening.stet). That
-crossing a stripe is what a person would call going round a table is only tested, by hand and by
-adding up angles. So is that the line does get tight, and that it ends at the cart.
+you'd get by walking the line afresh from the door (stripes.stet, line.stet, tightening.stet). The
+line always ends at the cart, to the nearest millimeter (game.stet). That the line does get tight is
+only tested.
 
 **Customers keep their places.** It's proved that those who wait are in ticket order by their distance
-along the line, that they're served in that order, and that none is lost (queue.stet, game.stet).
-Turning those distances into places in the picture is only tested.
+along the line, that they're served in that order, one every tenth of a second, and that none is
+lost or left waiting when serving ends (queue.stet, game.stet). Turning those distances into places
+is only tested: through all six lunches, and in the first one's picture as it's played, served and
+replayed, both indoors and in the street.
 
-**Serving begins once the line runs straight.** It's proved that serving starts on the tick when the
-line becomes one straight stretch from the door, that nobody is served unless it's straight, and that
-a straight line has no windings (game.stet, line.stet).
+**Serving begins once the line runs straight.** It's proved that, from the first push on, serving
+starts on the very tick when the line is one straight stretch from the door. Nobody is served unless
+it's straight, a straight line has no windings, and a win is never taken back. A lunch that isn't won
+closes when its clock reaches ten minutes, and no sooner (game.stet, line.stet). A line that was
+straight to begin with would wait for the first push, but no lunch starts that way.
 
-It's also proved that recording a score never makes a best time or a count of bumps worse.
+**A replay shows each winding coming undone.** It's proved that the replay's list gains just the
+windings that each tick took off the line, with that tick's time, and that the cart had just crossed
+each one's stripe the other way (windings.stet, stripes.stet, game.stet). It's also proved that
+seeking or playing to any tick after the first push gives the very game that was played then, so
+long as every tick went through the recording (recording.stet). That the page does send them all
+through it is only tested, and so are the replay's speeds and controls.
 
-The rest is only tested: how both carts move and collide, that the six lunches and twenty random ones
-can be finished by driving, that each star on the menu can be earned, that a replay matches its game
-at every tick, and the page's controls, figures and saved stars. No test listens to the sounds.
+It's also proved that recording a score keeps the better time and the fewer bumps, and changes no
+other lunch's (scores.stet). A muted game is proved to ring no note (sound.stet), which rests on
+Stet's experimental model of a page.
+
+The rest is only tested:
+- How both carts move and collide, what counts as a bump, and the line's 20 meters.
+- That the six lunches and twenty random ones can be finished by driving, and that each star on the
+  menu can be earned.
+- The page's controls, figures, advice and saved stars.
+- Where the line, the glow, the stripes, the tables, the carts and the people are drawn, and which way
+  the arrows, the casters and the windings' icons point.
+
+Nothing checks which sound plays when, or the colors, the fades and the decoration. Few tests would
+notice a mistake in a style sheet.
 
 ## The code
 
