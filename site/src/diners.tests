@@ -13,8 +13,8 @@ test "a diner reaches a seat without walking over a table" {
 }
 
 test "a diner whose seat is under the cart stands beside it" {
-  var diner = Diner { ticket: 1, position: vec2(-5000.0, 4000.0) }
+  var diner = Diner { ticket: 1, position: vec2(0.0, 2000.0) }
   cart_center = diner.seat(two_tables) + vec2(200.0, 300.0)
   for _ in 0..900 { diner.walk(two_tables, cart_center) }
-  expect (diner.position - cart_center).length() > cart.radius
+  expect cart.radius < (diner.position - cart_center).length() < 1000.0
 }
