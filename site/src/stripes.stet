@@ -31,6 +31,9 @@ pub spec fn in_order(tables: [Table]) -> Bool {
 
 // Which way a straight step from `a` to `b` crosses the table's stripe, if it does.
 pub fn crossing(table: Table, a: Point, b: Point) -> Turn? {
+  // A step that's parallel to the stripe never crosses it. The lemma below covers every other step.
+  claim if table.center.x * (b.y - a.y) == table.center.y * (b.x - a.x) { result is none }
+
   match (is_past(table, a), is_past(table, b)) {
     (false, true) if cross(table.center, a, b) > 0 => :clockwise
     (true, false) if cross(table.center, a, b) < 0 => :counterclockwise
