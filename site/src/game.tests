@@ -172,3 +172,8 @@ test "a winning cart stops short of a place where a table would bend the line" {
   stopped = pushed(game, no_push, 10)
   expect stopped.cart.velocity == no_push and stopped.cart.position.x < 2520.0
 }
+
+test "no diner is left under a cart that wins while it's hugging a table" {
+  done = pushed(unwound(Game(menu[1])), no_push, 15 * ticks_per_second)
+  expect done.diners.all(diner => (diner.position - done.cart.position).length() > cart.radius)
+}
