@@ -177,3 +177,34 @@ test "no diner is left under a cart that wins while it's hugging a table" {
   done = pushed(unwound(Game(menu[1])), no_push, 15 * ticks_per_second)
   expect done.diners.all(diner => (diner.position - done.cart.position).length() > cart.radius)
 }
+
+// Wins with the cart at a place that the door can see, near a table or a little way off.
+fn won_beside_a_table(room: Room, seed: Int) -> Game {
+  var rng = random.new(seed)
+  loop {
+    center = room.tables[rng.below(room.tables.size)].center.vector()
+    start = Point.nearest(center + direction(rng.float() * 6.3) * (980.0 + rng.float() * 800.0))
+    if floor.is_open(room.tables, floor.door, start) {
+      return unwound(Game(Lunch { ..menu[0], room: Room { ..room, start }, tangle: [] }))
+    }
+  }
+}
+
+test "wherever the cart wins, a full house ends up at the tables, each with room to stand" {
+  set_time_limit(120s)
+  room = each(rooms.two_tables, rooms.three_tables, rooms.four_tables, rooms.five_tables)
+  var game = won_beside_a_table(room, each(0..8))
+  game.queue = Queue(most_customers, 0)
+  done = pushed(game, no_push, 25 * ticks_per_second)
+  expect done.diners.size == most_customers
+
+  // A body reaches 205 mm from its center.
+  places = done.diners.map(diner => diner.position)
+  for i, place in places {
+    expect (place - done.cart.position).length() > cart.radius + 205.0
+    expect place.x.abs() < 6500.0 - 205.0 and 205.0 < place.y < 8000.0 - 205.0
+    expect places[..i].all(other => (place - other).length() > 300.0)
+    to_table = room.tables.map(table => (place - table.center.vector()).length()).min()
+    expect to_table is some(gap) and 560.0 + 205.0 < gap < 2300.0
+  }
+}
