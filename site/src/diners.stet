@@ -9,21 +9,36 @@ const nearest_seat = 780.0
 const row_width = 290.0
 const seats_in_row = 11
 
+// A seat that's any closer than this to the cart's center is left empty.
+const cart_gap = 700.0
+
 pub data Diner { key ticket: Int, position: Vector }
 
-// Diners go to each table in turn. Each row stands in the gaps of the one before it.
-fn Diner.seat(self, tables: [Table]) -> Vector {
-  arrival = (@ticket - 1) / tables.size
-  row = F64(arrival / seats_in_row)
-  angle = (F64(arrival) + row / 2.0) * tau / F64(seats_in_row)
-  tables[@ticket % tables.size].center.vector()
-    + direction(angle) * (nearest_seat + row * row_width)
+// The seats of the first `count` diners, who go to each table in turn and take its next free one.
+pub fn seats_for(count: Size, tables: [Table], cart_center: Vector) -> List<Vector> {
+  claim result.size == count
+
+  var seats = List<Vector>(), tried = List.filled(tables.size, 0)
+  while seats.size < count {
+    at = (seats.size + 1) % tables.size
+    seat = seat_at(tables[at], tried[at])
+    tried[at] += 1
+    if (seat - cart_center).length() >= cart_gap { seats.push(seat) }
+  }
+
+  seats
 }
 
-// Takes one tick's step toward the seat, sliding round any table that's in the way. If the cart is
-// parked on the seat, the diner stands beside it.
-pub fn Diner.walk(edit self, tables: [Table], cart_center: Vector) {
-  way = standing_back(@seat(tables), cart_center, nearest_seat) - @position
+// Each row stands in the gaps of the one before it.
+fn seat_at(table: Table, number: Int) -> Vector {
+  row = F64(number / seats_in_row)
+  angle = (F64(number) + row / 2.0) * tau / F64(seats_in_row)
+  table.center.vector() + direction(angle) * (nearest_seat + row * row_width)
+}
+
+// Takes one tick's step toward the seat, sliding round any table that's in the way.
+pub fn Diner.walk(edit self, seat: Vector, tables: [Table]) {
+  way = seat - @position
   @position += way.normalize_or_zero() * min(way.length(), stride)
   for table in tables {
     @position = standing_back(@position, table.center.vector(), nearest_seat)

@@ -4,17 +4,21 @@ import ./helpers { two_tables }
 
 test "a diner reaches a seat without walking over a table" {
   var diner = Diner { ticket: each(1..=99), position: vec2(5000.0, 3000.0) }
+  seat = seats_for(99, two_tables, vec2(5500.0, 3500.0))[diner.ticket - 1]
   for _ in 0..900 {
-    diner.walk(two_tables, vec2(5500.0, 3500.0))
+    diner.walk(seat, two_tables)
     expect two_tables.all(table => (diner.position - table.center.vector()).length() > 779.0)
   }
 
-  expect (diner.position - diner.seat(two_tables)).length() < 1.0
+  expect (diner.position - seat).length() < 1.0
 }
 
 test "a diner whose seat is under the cart stands beside it" {
   var diner = Diner { ticket: 1, position: vec2(0.0, 2000.0) }
-  cart_center = diner.seat(two_tables) + vec2(200.0, 300.0)
-  for _ in 0..900 { diner.walk(two_tables, cart_center) }
+  cart_center = seat_at(two_tables[1], 0) + vec2(200.0, 300.0)
+  for _ in 0..900 {
+    diner.walk(seats_for(1, two_tables, cart_center)[0], two_tables)
+  }
+
   expect cart.radius < (diner.position - cart_center).length() < 1000.0
 }

@@ -2,7 +2,7 @@
 // always play out the same way.
 import vectors { vec2 }
 import ./cart { Cart, angle_of }
-import ./diners { Diner }
+import ./diners { Diner, seats_for }
 import ./floor { Point, Vector }
 import ./line { Line, is_one_step_on }
 import ./lunches { Lunch }
@@ -136,7 +136,8 @@ pub fn Game.tick(edit self, push: Vector) {
   claim notes_what_came_undone(self, old self)
 
   @ticks += 1
-  for edit diner in @diners { diner.walk(@line.tables, @cart.position) }
+  seats = seats_for(@diners.size, @line.tables, @cart.position)
+  for i, edit diner in @diners { diner.walk(seats[i], @line.tables) }
   if @phase.is_won() { @coast() }
   if @is_timing(push) { @unwind(push) } else if @phase == :serving { @serve() }
 }
