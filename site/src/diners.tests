@@ -22,3 +22,10 @@ test "a diner whose seat is under the cart stands beside it" {
 
   expect cart.radius < (diner.position - cart_center).length() < 1000.0
 }
+
+test "a diner who starts exactly opposite their seat walks round the table" {
+  var diner = Diner { ticket: 1, position: vec2(0.0, 4000.0) }
+  seat = seat_at(two_tables[0], 0)
+  for _ in 0..900 { diner.walk(seat, two_tables) }
+  expect (diner.position - seat).length() < 1.0
+}
