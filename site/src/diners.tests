@@ -29,3 +29,22 @@ test "a diner who starts exactly opposite their seat walks round the table" {
   for _ in 0..900 { diner.walk(seat, two_tables) }
   expect (diner.position - seat).length() < 1.0
 }
+
+test "from every side of a table, a diner gets to each of its seats without dawdling" {
+  table = two_tables[0]
+  (center, seat) = (table.center.vector(), seat_at(table, each(0..3 * seats_in_row)))
+  for sixteenth in 0..16 {
+    side = (seat - center).normalize_or_zero().rotate(direction(F64(sixteenth) * tau / 16.0))
+    var diner = Diner { ticket: 1, position: center + side * 1500.0 }
+
+    // It's under four meters to the table, half way round it and out to the third row.
+    for _ in 0..80 {
+      before = copy diner.position
+      diner.walk(seat, two_tables)
+      expect (diner.position - before).length() < stride + 1.0
+      expect (diner.position - center).length() > 779.0
+    }
+
+    expect (diner.position - seat).length() < 1.0
+  }
+}
