@@ -36,10 +36,21 @@ fn seat_at(table: Table, number: Int) -> Vector {
   table.center.vector() + direction(angle) * (nearest_seat + row * row_width)
 }
 
-// Takes one tick's step toward the seat, sliding round any table that's in the way.
+// Takes one tick's step toward the seat, or else along the edge of a table that's in the way.
 pub fn Diner.walk(edit self, seat: Vector, tables: [Table]) {
   way = seat - @position
-  @position += way.normalize_or_zero() * min(way.length(), stride)
+  var step = way.normalize_or_zero() * min(way.length(), stride)
+  for table in tables {
+    away = @position - table.center.vector()
+    if way.length() > stride and (away + step).length() < nearest_seat {
+      along = away.perpendicular().normalize_or_zero() * stride
+      step = if along.dot(way) >= 0.0 { along } else { -along }
+    }
+  }
+
+  @position += step
+
+  // The line passes closer to a table than its seats are, so a diner may have been served there.
   for table in tables {
     @position = standing_back(@position, table.center.vector(), nearest_seat)
   }
