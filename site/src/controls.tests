@@ -87,3 +87,13 @@ test "once the line is straight, nothing pushes the cart or pauses the serving" 
     and tab.count(css(".steerable")) == 0
     and tab.count(css(".curtain")) == 0
 }
+
+test "Pause works while a key is being held down" {
+  tab = open_muted()
+  tab.key_down("a")
+  wait(250ms)
+  tab.click("Pause")
+  tab.key_repeat("a")
+  wait(500ms)
+  expect tab.is_visible("Paused") and figures(tab)[1] == "0:00.2"
+}
