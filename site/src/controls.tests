@@ -97,3 +97,54 @@ test "Pause works while a key is being held down" {
   wait(500ms)
   expect tab.is_visible("Paused") and figures(tab)[1] == "0:00.2"
 }
+
+type Halt = pause | start_over | another_lunch | help | leaving
+
+test "however play is halted, a key that's still down does nothing until it's pressed again" {
+  set_time_limit(120s)
+  (halt, key) = (each(Halt.all), each("left", "s"))
+  tab = open_muted()
+  tab.set_frame_rate(10)
+  tab.key_down(key)
+  wait(400ms)
+  match halt {
+    :pause => tab.click("Pause")
+    :start_over => tab.click("Start over")
+    :another_lunch => tab.click(css("nav .title", text: "The Pretzel"))
+    :help => {
+      tab.click("How to play")
+      tab.click("Back to lunch")
+    }
+    :leaving => {
+      tab.hide()
+      tab.show()
+    }
+  }
+
+  (halted, place) = (tab.screen(), cart_position(tab))
+  for _ in 0..4 {
+    tab.key_repeat(key)
+    wait(100ms)
+  }
+
+  expect tab.screen() == halted and cart_position(tab) == place
+  tab.key_up(key)
+  hold(tab, key, 400ms)
+  expect cart_position(tab) != place
+}
+
+test "a key's repeats don't interrupt its push" {
+  tab = open_muted()
+  tab.set_frame_rate(10)
+  wait(200ms)
+  hold(tab, "left", 600ms)
+  steady = cart_position(tab)
+  tab.click("Start over")
+  tab.key_down("left")
+  for _ in 0..6 {
+    wait(100ms)
+    tab.key_repeat("left")
+  }
+
+  expect cart_position(tab) == steady and steady != start
+}
