@@ -24,9 +24,15 @@ pub fn close_help() { @shows_help = false }
 
 pub fn press(event: KeyEvent) {
   // In a replay, the arrow keys belong to its slider.
-  if not replay.is_open and controls.hold_key(event) {
+  is_push = not replay.is_open and controls.is_steering(event)
+  if is_push { event.prevent_default() }
+
+  // A key repeats for as long as it's held, and that mustn't end a pause or start a new try.
+  if event.repeat { return }
+  if is_push {
+    controls.hold_key(event)
     play.resume()
-  } else if not event.repeat and @listener.press(event, all) is some(chosen) {
+  } else if @listener.press(event, all) is some(chosen) {
     match chosen {
       :pause => if replay.is_open { replay.toggle() } else { play.toggle_pause() }
       :start_over => play.start_over()

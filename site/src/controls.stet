@@ -27,13 +27,11 @@ pub fn push_on(cart: Vector) -> Vector {
   screen.to_room(push)
 }
 
-// Returns whether this is a key that steers.
-pub fn hold_key(event: KeyEvent) -> Bool {
-  if key_direction(event.code) is none or event.ctrl or event.meta or event.alt { return false }
-  event.prevent_default()
-  @held_keys.add(event.code)
-  true
+pub fn is_steering(event: KeyEvent) -> Bool {
+  key_direction(event.code) is not none and not (event.ctrl or event.meta or event.alt)
 }
+
+pub fn hold_key(event: KeyEvent) { @held_keys.add(event.code) }
 
 pub fn release_key(event: KeyEvent) {
   // A Mac doesn't report the keys that are let go while Command is down.

@@ -105,6 +105,9 @@ test "however play is halted, a key that's still down does nothing until it's pr
   (halt, key) = (each(Halt.all), each("left", "s"))
   tab = open_muted()
   tab.set_frame_rate(10)
+
+  // This puts away Mute's tooltip, which would otherwise go while the page is being watched.
+  tab.click(css("h1"))
   tab.key_down(key)
   wait(400ms)
   match halt {
