@@ -10,8 +10,11 @@ import ./receipt { Receipt }
 import ./replay
 import ./replay_panel { ReplayPanel }
 import ./sound
+import ./speaker { Speaker, WebAudio }
 import ./stage { Stage }
 import ./wording { advice, commentary }
+
+with Speaker = WebAudio {}
 
 view Page() {
   <main class="dark" on.keydown={commands.press(event)} on.keyup={controls.release_key(event)}>
