@@ -1,9 +1,10 @@
 import test_tabs { css, open_tab, role, wait }
 import ./player { figures, hold, open_muted, unwind }
 
-data FakeSpeaker {}
+data FakeSpeaker { allows_sound: Bool = true }
 
 FakeSpeaker is Speaker {
+  fn is_allowed(self) -> Bool { @allows_sound }
   fn ring(self, _frequencies: [F64], _seconds: F64) {}
 }
 
@@ -57,4 +58,12 @@ test "a muted game is silent until it's unmuted" {
   tab.click(role(:button, "Unmute"))
   hold(tab, "left", 3s)
   expect heard() == ["thud"]
+}
+
+test "no note is left waiting for the browser to allow sound"
+    with Speaker = FakeSpeaker { allows_sound: false } {
+  tab = open_tab("/")
+  tab.set_frame_rate(10)
+  hold(tab, "up", 1s)
+  expect figures(tab)[2] == "1" and heard().is_empty()
 }

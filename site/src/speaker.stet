@@ -2,6 +2,10 @@
 import browser
 
 pub port Speaker {
+  // A browser allows sound only after a press, and a touch doesn't count until the finger lifts.
+  // It keeps the notes that are rung before then, and plays them all at once later.
+  is_allowed() -> Bool
+
   // Plays the notes in quick succession, and lets each fade for `seconds`.
   ring(frequencies: [F64], seconds: F64)
 }
@@ -9,10 +13,14 @@ pub port Speaker {
 pub data WebAudio {}
 
 pub WebAudio is Speaker {
+  fn is_allowed(self) -> Bool {
+    not window.supports("UserActivation") or window.navigator.user_activation.has_been_active
+  }
+
   fn ring(self, frequencies: [F64], seconds: F64) { play_notes(frequencies, seconds) }
 }
 
-// A browser allows sound only after a press, so this is made for the first note.
+// This is made for the first note, since it would start out suspended if it came before a press.
 var audio: AudioContext? = none
 
 fn play_notes(frequencies: [F64], seconds: F64) {
