@@ -16,6 +16,9 @@ import ./wording { advice, commentary }
 
 with Speaker = WebAudio {}
 
+// What's proved of `announce` holds for every note that the page rings.
+claim never uses Speaker except [sound.announce]
+
 view Page() {
   <main class="dark" on.keydown={commands.press(event)} on.keyup={controls.release_key(event)}>
     <Masthead/>

@@ -25,6 +25,9 @@ pub fn toggle() { @muted.set(@is_on) }
 pub fn announce(before: Tally, now: Tally) {
   claim if not old @is_on { Speaker.ring never called }
 
+  // A note is heard at once or not at all.
+  claim before Speaker.ring { last Speaker.is_allowed returned true }
+
   if not @is_on { return }
   if now.windings < before.windings { Speaker.ring([783.99, 1046.5], 0.5) }
   if now.windings > before.windings { Speaker.ring([261.63, 220.0], 0.3) }
