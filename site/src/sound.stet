@@ -29,9 +29,13 @@ pub fn announce(before: Tally, now: Tally) {
   claim before Speaker.ring { last Speaker.is_allowed returned true }
 
   if not @is_on { return }
-  if now.windings < before.windings { Speaker.ring([783.99, 1046.5], 0.5) }
-  if now.windings > before.windings { Speaker.ring([261.63, 220.0], 0.3) }
-  if now.bumps > before.bumps { Speaker.ring([92.5], 0.2) }
-  if now.is_won and not before.is_won { Speaker.ring(pentatonic, 1.0) }
-  if now.served > before.served { Speaker.ring([pentatonic[now.served * 2 % 5]], 0.08) }
+  if now.windings < before.windings { ring([783.99, 1046.5], 0.5) }
+  if now.windings > before.windings { ring([261.63, 220.0], 0.3) }
+  if now.bumps > before.bumps { ring([92.5], 0.2) }
+  if now.is_won and not before.is_won { ring(pentatonic, 1.0) }
+  if now.served > before.served { ring([pentatonic[now.served * 2 % 5]], 0.08) }
+}
+
+fn ring(frequencies: [F64], seconds: F64) {
+  if Speaker.is_allowed() { Speaker.ring(frequencies, seconds) }
 }
