@@ -108,11 +108,11 @@ pub fn Game.is_timing(self, push: Vector) -> Bool {
 pub fn Game.tick(edit self, push: Vector) {
   claim @ticks == old @ticks + 1
 
-  // Nobody is lost, and once serving has begun, it goes on at a steady pace.
+  // Nobody is lost, and once serving has begun, someone is served every tenth of a second.
   claim @queue.served + @queue.waiting.size == old (@queue.served + @queue.waiting.size)
   spec can_serve = old @phase == :serving and not old @queue.waiting.is_empty()
   claim @queue.served
-    == old @queue.served + if can_serve and @ticks % serving_ticks == 0 { 1 } else { 0 }
+    == old @queue.served + if can_serve and @ticks % 6 == 0 { 1 } else { 0 }
 
   // Serving starts on the tick when the line runs straight, even if that's the first push's tick.
   spec is_timed = old @phase == :unwinding or (old @phase == :waiting and push.length() > 0.0)
