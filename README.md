@@ -11,10 +11,20 @@ tried only in Chromium.
     stet test
     stet prove
 
+## Open questions
+
+- **Should the tea cart wait for a cart that can't move aside?** After a win it nudges your cart out
+  of its way, unless that would bend the line. Then it drives through your cart, as it also does
+  after closing time. It could wait instead, but it's meant never to stop.
+- **Should the help pause a replay?** It pauses a lunch, but a replay plays on behind it.
+- **Should starting over have another key?** W, A, S and D go by their places on the keyboard, and R
+  by its letter. On a Colemak keyboard R is where S would be, so during a lunch it only steers.
+
 ## Playing
 
 - Push the cart with the arrow keys or W, A, S and D, or press and hold on the floor. It's heavy, and
   its casters have to swivel before they roll. P pauses, R starts over, and ? shows the help.
+  After a pause or a fresh start, a key that was already down has to be pressed again.
 - A stripe runs from each table to the wall. Crossing one adds a winding to the list above the room,
   or cancels the last one if that's its opposite. Arrows mark the stripe to cross next, and point
   the way to cross it. A yellow glow leads back along the line from the cart.
@@ -24,6 +34,8 @@ tried only in Chromium.
 - The line holds the cart back once it has grown by 20 meters, and a lunch ends after ten minutes.
   When the line is too short for its customers, the last of them wait in the street.
 - The replay runs at 2.5 times the game's speed, and at 0.6 times within 0.6 seconds of an undoing.
+- There's no sound until a key has been pressed, or a click or touch has been made, since browsers
+  don't allow it. A touch counts only when the finger lifts.
 
 ## The rules, and what's proved
 
@@ -65,19 +77,21 @@ long as every tick went through the recording (recording.stet). That the page do
 through it is only tested, and so are the replay's speeds and controls.
 
 It's also proved that recording a score keeps the better time and the fewer bumps, and changes no
-other lunch's (scores.stet). A muted game is proved to ring no note (sound.stet), which rests on
-Stet's experimental model of a page.
+other lunch's (scores.stet). It's proved that no note is rung while the game is muted, or while the
+browser says that it doesn't allow sound (sound.stet, app.stet). That rests on Stet's experimental
+model of a page.
 
 The rest is only tested:
 - How both carts move and collide, what counts as a bump, and the line's 20 meters.
 - That the six lunches and twenty random ones can be finished by driving, and that each star on the
   menu can be earned.
-- The page's controls, figures, advice and saved stars.
+- That served customers get to a table, and end up clear of the cart and of each other.
+- The page's controls, figures, advice and saved stars, and which sound plays when.
 - Where the line, the glow, the stripes, the tables, the carts and the people are drawn, and which way
   the arrows, the casters and the windings' icons point.
 
-Nothing checks which sound plays when, or the colors, the fades and the decoration. Few tests would
-notice a mistake in a style sheet.
+Nothing checks what comes out of the browser's speaker (speaker.stet), or the colors, the fades and
+the decoration. Few tests would notice a mistake in a style sheet.
 
 ## The code
 
@@ -87,7 +101,7 @@ It's all in site/src.
 |-|-|
 | The line | windings, floor, stripes, line, tightening and queue, with the longer proofs in lemmas/ |
 | The rest of the rules | cart, tea, diners, trail, rooms, lunches, game, recording, scores and frames |
-| The page's state | play, replay, controls, commands, screen and sound |
+| The page's state | play, replay, controls, commands, screen, sound and speaker |
 | The views | app, stage, rail, receipt, menu_board, replay_panel, help, wording and drawing/ |
 
 The page uses Stet's look, icons, dialog, shortcuts and tooltips. The menu isn't widgets/tabs, whose
