@@ -111,8 +111,7 @@ pub fn Game.tick(edit self, push: Vector) {
   // Nobody is lost, and once serving has begun, someone is served every tenth of a second.
   claim @queue.served + @queue.waiting.size == old (@queue.served + @queue.waiting.size)
   spec can_serve = old @phase == :serving and not old @queue.waiting.is_empty()
-  claim @queue.served
-    == old @queue.served + if can_serve and @ticks % 6 == 0 { 1 } else { 0 }
+  claim @queue.served == old @queue.served + if can_serve and @ticks % 6 == 0 { 1 } else { 0 }
 
   // Serving starts on the tick when the line runs straight, even if that's the first push's tick.
   spec is_timed = old @phase == :unwinding or (old @phase == :waiting and push.length() > 0.0)
