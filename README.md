@@ -11,15 +11,6 @@ tried only in Chromium.
     stet test
     stet prove
 
-## Open questions
-
-- **Should the tea cart wait for a cart that can't move aside?** After a win it nudges your cart out
-  of its way, unless that would bend the line. Then it drives through your cart, as it also does
-  after closing time. It could wait instead, but it's meant never to stop.
-- **Should the help pause a replay?** It pauses a lunch, but a replay plays on behind it.
-- **Should starting over have another key?** W, A, S and D go by their places on the keyboard, and R
-  by its letter. On a Colemak keyboard R is where S would be, so during a lunch it only steers.
-
 ## Playing
 
 - Push the cart with the arrow keys or W, A, S and D, or press and hold on the floor. It's heavy, and
@@ -28,6 +19,13 @@ tried only in Chromium.
 - A stripe runs from each table to the wall. Crossing one adds a winding to the list above the room,
   or cancels the last one if that's its opposite. Arrows mark the stripe to cross next, and point
   the way to cross it. A yellow glow leads back along the line from the cart.
+- The list shows every table's name when they all fit. Otherwise it shortens them to initials, from
+  the door's end, and no more of them than it has to. In a window that's at least 390 pixels wide, ten
+  windings can all be read. A longer list may overlap at the door's end.
+- Each strand of the line has an outline. Where two cross, the one nearer the cart is on top.
+- "Undone!" shows for a second after an undoing, on a plate of its own, above all else in the room.
+- On a phone, held either way, the room, the list, the time, the bumps and the caption are all in view
+  together, in a lunch and in its replay. That's tested at 390x800 and 844x390.
 - The tea cart never stops. Your customers slip through its line, but your cart bounces off it.
 - There are six lunches and a random one. Stars are for finishing, for beating a time and for not
   bumping anything. The six keep your best time and their stars, which may come from different tries.
@@ -36,6 +34,11 @@ tried only in Chromium.
 - The replay runs at 2.5 times the game's speed, and at 0.6 times within 0.6 seconds of an undoing.
 - There's no sound until a key has been pressed, or a click or touch has been made, since browsers
   don't allow it. A touch counts only when the finger lifts.
+
+## Limits
+
+Since the tea cart never stops, it may pass through your cart. That happens after a win, where nudging
+your cart aside would bend the line, and after closing time.
 
 ## The rules, and what's proved
 
