@@ -193,3 +193,19 @@ test "serving waits while the replay is open" {
   wait(1s)
   expect tab.count(css(".diner")) >= 9
 }
+
+test "the help pauses the replay, which stays paused until P is pressed" {
+  set_time_limit(120s)
+  tab = open_replay()
+  wait(1s)
+  tab.press("?")
+  paused_at = replay_clock(tab)
+  wait(8s)
+  expect paused_at > 0 and replay_clock(tab) == paused_at
+  tab.click("Back to lunch")
+  wait(2s)
+  expect replay_clock(tab) == paused_at
+  tab.press("p")
+  wait(300ms)
+  expect paused_at < replay_clock(tab) <= paused_at + 45
+}
