@@ -15,6 +15,11 @@ pub const all: List<Command<Action>> = [
 pub var shows_help = false
 var listener = Listener()
 
+// Nobody misses any of a lunch or a replay by reading the help.
+tested claim if @shows_help {
+  not replay.is_playing and (play.is_paused or play.current.phase != :unwinding)
+}
+
 pub fn open_help() {
   play.pause()
   @shows_help = true

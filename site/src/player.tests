@@ -107,6 +107,17 @@ pub fn unwind_watching(tab: BrowserTab, look: fn()) {
   panic("the line isn't straight after a minute")
 }
 
+// Wins Figure Eight, in an upright room that has only just opened. In Chromium each step is slow,
+// and this takes far fewer than `unwind`.
+pub fn drive_figure_eight(tab: BrowserTab) {
+  tab.set_frame_rate(10)
+  wait(200ms)
+  legs =
+    [("down", 22), ("left", 12), ("up", 14), ("right", 16), ("down", 13), ("right", 18), ("up", 9)]
+  for (key, tenths) in legs { hold(tab, key, 100ms * tenths) }
+  expect tab.is_visible("Watch the replay")
+}
+
 fn keys_along(way: Vector) -> List<Text> {
   var keys = List<Text>()
   if way.x.abs() > 0.38 {

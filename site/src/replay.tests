@@ -2,8 +2,8 @@ import test_tabs { BrowserTab, becomes_true, css, wait }
 import vectors { vec2 }
 import ./floor { Vector }
 import ./player {
-  cart_position, customers_in_turn, drawn_line, figures, hold, open_muted, position_of, unwind,
-  unwind_watching,
+  cart_position, customers_in_turn, drawn_line, drive_figure_eight, figures, hold, open_muted,
+  position_of, unwind, unwind_watching,
 }
 
 with test_tabs
@@ -208,4 +208,50 @@ test "the help pauses the replay, which stays paused until P is pressed" {
   tab.press("p")
   wait(300ms)
   expect paused_at < replay_clock(tab) <= paused_at + 45
+}
+
+type Motion = playing | sent_to_an_undoing | paused | dragged
+
+test "however the replay is moving, it stands still from when the help opens until it's played" {
+  set_time_limit(120s)
+  (motion, is_by_key) = each(
+    (Motion.playing, false),
+    (Motion.sent_to_an_undoing, false),
+    (Motion.sent_to_an_undoing, true),
+    (Motion.paused, true),
+    (Motion.dragged, true),
+  )
+  tab = open_muted()
+  drive_figure_eight(tab)
+  tab.click("Watch the replay")
+  wait(500ms)
+  match motion {
+    :playing => {}
+    :sent_to_an_undoing => tab.click(css(".replay .cloth-chili"))
+    :paused => tab.press("p")
+    :dragged => {
+      tab.point_at("Replay time", 50.0, 8.0)
+      tab.pointer_down()
+    }
+  }
+
+  if is_by_key { tab.press("?") } else { tab.click("How to play") }
+  still = (replay_clock(tab), figures(tab), cart_position(tab))
+
+  // A browser goes on dragging a slider that a dialog has covered.
+  if motion == :dragged {
+    tab.point_at(css("dialog"), -100.0, 400.0)
+    tab.pointer_up()
+  }
+
+  tab.press("p")
+  wait(1s)
+  expect tab.is_visible("These cancel.")
+  expect (replay_clock(tab), figures(tab), cart_position(tab)) == still
+  tab.press("escape")
+  wait(1s)
+  expect (replay_clock(tab), figures(tab), cart_position(tab)) == still
+  tab.click("Play the replay")
+  wait(300ms)
+  expect still.0 < replay_clock(tab) <= still.0 + 45
 }
