@@ -32,6 +32,8 @@ tried only in Chromium.
 - The line holds the cart back once it has grown by 20 meters, and a lunch ends after ten minutes.
   When the line is too short for its customers, the last of them wait in the street.
 - The replay runs at 2.5 times the game's speed, and at 0.6 times within 0.6 seconds of an undoing.
+- The help pauses a lunch or a replay, and either stays paused when the help closes. A replay never
+  moves while the help is open, and afterwards P or its play button carries on from where it was.
 - There's no sound until a key has been pressed, or a click or touch has been made, since browsers
   don't allow it. A touch counts only when the finger lifts.
 

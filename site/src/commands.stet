@@ -22,6 +22,7 @@ tested claim if @shows_help {
 
 pub fn open_help() {
   play.pause()
+  replay.pause()
   @shows_help = true
 }
 

@@ -30,6 +30,8 @@ pub fn seek(clock: Int) {
   @is_playing = false
 }
 
+pub fn pause() { @is_playing = false }
+
 pub fn toggle() {
   if @clock == play.recording.length() { play_from(0) } else { @is_playing = not @is_playing }
 }

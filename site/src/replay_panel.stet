@@ -1,9 +1,15 @@
 // The replay's controls, and its list of the moments when a winding came undone.
 import icons { Icon }
+import ./commands
 import ./play
 import ./rail { Tag }
 import ./replay
 import ./wording { clock_text }
+
+// A drag that began before the help opened goes on behind it.
+fn scrub_to(clock: Int) {
+  if not commands.shows_help { replay.seek(clock) }
+}
 
 pub view ReplayPanel() {
   <section class="replay" aria-label="Replay">
@@ -29,7 +35,7 @@ pub view ReplayPanel() {
         min="0"
         max={play.recording.length()}
         value={replay.clock}
-        on.input={replay.seek(value)}
+        on.input={scrub_to(value)}
       />
     </div>
     <ol>
