@@ -16,3 +16,18 @@ test "Backspace starts a lunch over, and its clock waits for a push" with test_t
   hold(tab, "left", 300ms)
   expect figures(tab)[1] == "0:00.3"
 }
+
+// What each keyboard types at the places of W, A, S and D. Those keys steer, whatever is on them.
+table Layout | steering: Str {
+  qwerty     | "w a s d"
+  azerty     | "z q s d"
+  dvorak     | ", a o e"
+  colemak    | "w a r s"
+  workman    | "d a s h"
+}
+
+test "on each keyboard, every command has a key that doesn't steer" {
+  (layout, wanted) = (each(Layout.all), each(Action.all))
+  taken = layout.steering.words().list() + ["up", "left", "down", "right"]
+  expect all.any(command => command.id == wanted and not taken.has(command.keys))
+}
