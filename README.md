@@ -14,8 +14,10 @@ tried only in Chromium.
 ## Playing
 
 - Push the cart with the arrow keys or W, A, S and D, or press and hold on the floor. It's heavy, and
-  its casters have to swivel before they roll. P pauses, R starts over, and ? shows the help.
-  After a pause or a fresh start, a key that was already down has to be pressed again.
+  its casters have to swivel before they roll. P pauses, R or Backspace starts over, and ? shows the
+  help. After a pause or a fresh start, a key that was already down has to be pressed again.
+- W, A, S and D go by their places on the keyboard, and steering comes first. So on a Colemak
+  keyboard, where R is in S's place, R steers and it takes Backspace to start over.
 - A stripe runs from each table to the wall. Crossing one adds a winding to the list above the room,
   or cancels the last one if that's its opposite. Arrows mark the stripe to cross next, and point
   the way to cross it. A yellow glow leads back along the line from the cart.

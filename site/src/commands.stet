@@ -9,6 +9,8 @@ pub type Action = pause | start_over | help
 pub const all: List<Command<Action>> = [
   Command { id: Action.pause, label: "Pause or resume", keys: "p" },
   Command { id: Action.start_over, label: "Start this lunch over", keys: "r" },
+  // On a Colemak keyboard R is where S would be, so it steers.
+  Command { id: Action.start_over, label: "Start over, on any keyboard", keys: "backspace" },
   Command { id: Action.help, label: "Show this help", keys: "?" },
 ]
 

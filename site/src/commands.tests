@@ -1,5 +1,5 @@
 import test_tabs { css, wait }
-import ./player { cart_position, figures, hold, open_muted }
+import ./player { cart_position, drive_figure_eight, figures, hold, open_muted }
 
 test "Backspace starts a lunch over, and its clock waits for a push" with test_tabs {
   tab = open_muted()
@@ -15,6 +15,23 @@ test "Backspace starts a lunch over, and its clock waits for a push" with test_t
   expect figures(tab) == ["4", "0:00.0", "0"] and cart_position(tab) == start
   hold(tab, "left", 300ms)
   expect figures(tab)[1] == "0:00.3"
+}
+
+test "Backspace starts over from a replay too, even on its slider" with test_tabs {
+  set_time_limit(120s)
+  tab = open_muted()
+  drive_figure_eight(tab)
+  tab.click("Watch the replay")
+  tab.press_in("Replay time", "backspace")
+  expect tab.count(css(".replay")) == 0 and figures(tab) == ["2", "0:00.0", "0"]
+}
+
+test "the help lists each shortcut" with test_tabs {
+  tab = open_muted()
+  tab.press("?")
+  expect tab.texts(css(".shortcuts dt"))
+    == ["Pause or resume", "Start this lunch over", "Start over, on any keyboard", "Show this help"]
+  expect tab.texts(css(".shortcuts dd")) == ["P", "R", "Backspace", "?"]
 }
 
 // What each keyboard types at the places of W, A, S and D. Those keys steer, whatever is on them.
