@@ -7,8 +7,8 @@ the aisles. Then everyone eats, and a replay shows each winding coming undone.
 It's a page of HTML and SVG, written in Stet. Stet's pages are experimental, and this one has been
 tried only in Chromium.
 
-    stet run --watch    # serves it on port 8080, and needs Node 22.15 or later
-    stet test
+    stet run --watch       # serves it on port 8080, and needs Node 22.15 or later
+    stet test --scripts    # without the flag, the tests that read screenshots can't run
     stet prove
 
 ## Playing
@@ -96,13 +96,15 @@ The rest is only tested:
 - The page's controls, figures, advice and saved stars, and which sound plays when.
 - Where the line, the glow, the stripes, the tables, the carts and the people are drawn, and which way
   the arrows, the casters and the windings' icons point.
+- From the pixels of screenshots: that the five tables differ in color, that each stripe and each tag
+  has its table's, and that the arrows and the glow can be seen.
 
-Nothing checks what comes out of the browser's speaker (speaker.stet), or the colors, the fades and
-the decoration. Few tests would notice a mistake in a style sheet.
+Nothing checks what comes out of the browser's speaker (speaker.stet), or the other colors, the fades
+and the decoration.
 
 ## The code
 
-It's all in site/src.
+It's all in site/src, apart from site/tools/read_screenshots.mjs, which reads pixels for the tests.
 
 | | |
 |-|-|

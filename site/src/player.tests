@@ -112,8 +112,9 @@ pub fn unwind_watching(tab: BrowserTab, look: fn()) {
 pub fn drive_figure_eight(tab: BrowserTab) {
   tab.set_frame_rate(10)
   wait(200ms)
-  legs =
-    [("down", 22), ("left", 12), ("up", 14), ("right", 16), ("down", 13), ("right", 18), ("up", 9)]
+  legs = [
+    ("down", 22), ("left", 12), ("up", 14), ("right", 16), ("down", 13), ("right", 18), ("up", 9),
+  ]
   for (key, tenths) in legs { hold(tab, key, 100ms * tenths) }
   expect tab.is_visible("Watch the replay")
 }

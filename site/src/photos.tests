@@ -1,0 +1,35 @@
+// Screenshots whose pixels a test can read, which is how it sees what the style sheets have done.
+import test_tabs { BoundingBox, BrowserTab, role }
+import vectors { vec2 }
+import ./floor { Vector }
+
+pub data Pixel { x: Int, y: Int }
+pub data Rgb { r: Int, g: Int, b: Int }
+
+// site/tools/read_screenshots.mjs answers this, and `stet test` starts it only with --scripts.
+pub port Screenshots {
+  colors_at(name: Str, pixels: [Pixel]) -> List<Rgb>
+}
+
+// Two colors that are under 10 apart look the same, and two that are over 60 apart plainly don't.
+pub fn Rgb.distance(self, other: Rgb) -> F64 {
+  F64((@r - other.r).pow(2) + (@g - other.g).pow(2) + (@b - other.b).pow(2)).sqrt()
+}
+
+pub type Photo { name: Text, room: BoundingBox }
+
+// Tests run side by side, so each needs its own `name`.
+pub fn photograph(tab: BrowserTab, name: Str) -> Photo {
+  tab.screenshot(name)
+  Photo { name, room: tab.bounding_box(role(:img, "The dining room")) }
+}
+
+pub fn Photo.at(self, x: F64, y: F64) -> Rgb {
+  Screenshots.colors_at(@name, [Pixel { x: x.to_int_clamped(), y: y.to_int_clamped() }])[0]
+}
+
+// The color at a place on the floor of an upright room.
+pub fn Photo.on_floor(self, place: Vector) -> Rgb {
+  offset = (place + vec2(6720.0, 1080.0)) * (@room.width / 13440.0)
+  @at(@room.x + offset.x, @room.y + offset.y)
+}
