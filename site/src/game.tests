@@ -26,6 +26,14 @@ test "every lunch can be unwound by driving, and then everyone is served" {
   expect done.queue.served == start.queue.waiting.size
 }
 
+// Saved times and stars mean something only for as long as this holds.
+test "the same pushes give the same times and bumps as they always have" {
+  (index, clock, bumps) =
+    each((0, 466, 0), (1, 759, 0), (2, 1109, 1), (3, 1604, 2), (4, 2023, 7), (5, 3315, 6))
+  won = unwound(Game(menu[index]))
+  expect (won.clock, won.bumps) == (clock, bumps)
+}
+
 test "hitting a wall is one bump, however long the cart leans on it" {
   expect pushed(Game(menu[0]), vec2(-1.0, 0.0), 300).bumps == 1
 }
