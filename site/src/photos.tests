@@ -33,3 +33,15 @@ pub fn Photo.on_floor(self, place: Vector) -> Rgb {
   offset = (place + vec2(6720.0, 1080.0)) * (@room.width / 13440.0)
   @at(@room.x + offset.x, @room.y + offset.y)
 }
+
+// Every pixel that's wholly inside the box.
+pub fn Photo.within(self, box: BoundingBox) -> List<Rgb> {
+  var pixels = List<Pixel>()
+  for y in box.y.ceil().to_int_clamped()..(box.y + box.height).floor().to_int_clamped() {
+    for x in box.x.ceil().to_int_clamped()..(box.x + box.width).floor().to_int_clamped() {
+      pixels.push(Pixel { x, y })
+    }
+  }
+
+  Screenshots.colors_at(@name, pixels)
+}

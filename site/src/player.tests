@@ -1,5 +1,5 @@
 // The eyes and hands that page tests play with.
-import test_tabs { BrowserTab, css, open_tab, role, wait }
+import test_tabs { BoundingBox, BrowserTab, css, open_tab, role, wait }
 import vectors { vec2 }
 import ./floor { Vector }
 import ./helpers { distances_along, way_outside }
@@ -45,6 +45,14 @@ pub fn seen_through(tab: BrowserTab, target: Str, point: Vector) -> Vector {
   }
 
   place
+}
+
+// This allows half a pixel for rounding.
+pub fn is_inside(inner: BoundingBox, outer: BoundingBox) -> Bool {
+  inner.x > outer.x - 0.5
+    and inner.y > outer.y - 0.5
+    and inner.x + inner.width < outer.x + outer.width + 0.5
+    and inner.y + inner.height < outer.y + outer.height + 0.5
 }
 
 pub fn cart_position(tab: BrowserTab) -> Vector { position_of(tab, css(".cart")) }

@@ -15,3 +15,7 @@ task follow_window {
 pub fn to_room(on_screen: Vector) -> Vector {
   if @is_sideways { on_screen.perpendicular() } else { on_screen }
 }
+
+pub fn from_room(in_room: Vector) -> Vector {
+  if @is_sideways { -in_room.perpendicular() } else { in_room }
+}

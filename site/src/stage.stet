@@ -1,6 +1,7 @@
 // The picture of the room, which is also where the pointer pushes the cart.
 import vectors { vec2 }
 import ./controls
+import ./drawing/notice { Notice }
 import ./drawing/scene { Scene }
 import ./drawing/svg { moved, path_through }
 import ./floor { Vector }
@@ -45,6 +46,15 @@ pub view Stage() {
           <Tug from={play.current.cart.position} to={grip.place}/>
         }
       </g>
+      if replay.shown.fresh_undoing() is some((undoing, age)) {
+        <Notice
+          cloth={undoing.winding.cloth}
+          place={screen.from_room(undoing.place)}
+          age={age}
+          corner={@corner}
+          size={@size}
+        />
+      }
     </svg>
     if play.is_paused {
       <p class="curtain"><strong>"Paused"</strong>"Push the cart to carry on."</p>

@@ -7,13 +7,3 @@ path { fill: none; stroke-linecap: round; stroke-linejoin: round }
 .way-back { stroke: #ffc93c; opacity: 0.5; stroke-width: 600 }
 
 .burst circle { fill: none; stroke: var(--cloth); stroke-linecap: round }
-
-.burst text {
-  fill: var(--cloth);
-  stroke: #fffaf0;
-  stroke-width: 110;
-  stroke-linejoin: round;
-  paint-order: stroke;
-  font: italic 700 440px var(--font-heading);
-  text-anchor: middle;
-}

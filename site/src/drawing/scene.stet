@@ -67,6 +67,5 @@ view Burst(undoing: Undoing, age: F64) {
   >
     <circle r={@reach * 0.75} stroke-width={140.0 * (1.0 - age)}/>
     <circle r={@reach} stroke-width="130" pathLength="14" stroke-dasharray="0.01 0.99"/>
-    <text class="upright" y={-500.0 - 300.0 * age}>"Undone!"</text>
   </g>
 }
