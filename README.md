@@ -24,7 +24,8 @@ tried only in Chromium.
 - The list shows every table's name when they all fit. Otherwise it shortens them to initials, from
   the door's end, and no more of them than it has to. In a window that's at least 390 pixels wide, ten
   windings can all be read. A longer list may overlap at the door's end.
-- Each strand of the line has an outline. Where two cross, the one nearer the cart is on top.
+- The line has an outline, and grows paler from the cart to the door. Where it crosses itself, the
+  strand nearer the cart is on top. Customers stand on top of all the strands, in the same order.
 - "Undone!" shows for a second after an undoing, on a plate of its own, above all else in the room.
 - On a phone, held either way, the room, the list, the time, the bumps and the caption are all in view
   together, in a lunch and in its replay. That's tested at 390x800 and 844x390.

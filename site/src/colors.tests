@@ -73,8 +73,8 @@ test "the floor is yellower beside the line behind the cart than it is elsewhere
   photo = photograph(tab, "glow")
   way_back = Trail(drawn_line(tab).reversed())
 
-  // These are between the first few customers.
-  for behind in [1000.0, 1600.0, 2200.0] {
+  // These are between the first few customers, and clear of the strand that crosses here.
+  for behind in [1000.0, 1600.0, 2800.0] {
     pose = way_back.pose_at(behind)
     aside = vec2(pose.heading.cos(), pose.heading.sin()).perpendicular()
     beside = photo.on_floor(pose.position + aside * 250.0)

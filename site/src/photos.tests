@@ -28,10 +28,17 @@ pub fn Photo.at(self, x: F64, y: F64) -> Rgb {
   Screenshots.colors_at(@name, [Pixel { x: x.to_int_clamped(), y: y.to_int_clamped() }])[0]
 }
 
-// The color at a place on the floor of an upright room.
+// Where a square of an upright room's floor is on the screen.
+pub fn Photo.box_round(self, place: Vector, reach: F64) -> BoundingBox {
+  scale = @room.width / 13440.0
+  corner = (place + vec2(6720.0 - reach, 1080.0 - reach)) * scale
+  side = 2.0 * reach * scale
+  BoundingBox { x: @room.x + corner.x, y: @room.y + corner.y, width: side, height: side }
+}
+
 pub fn Photo.on_floor(self, place: Vector) -> Rgb {
-  offset = (place + vec2(6720.0, 1080.0)) * (@room.width / 13440.0)
-  @at(@room.x + offset.x, @room.y + offset.y)
+  spot = @box_round(place, 0.0)
+  @at(spot.x, spot.y)
 }
 
 // Every pixel that's wholly inside the box.

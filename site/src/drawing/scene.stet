@@ -1,9 +1,11 @@
 // The whole restaurant, as it is at one tick of a game.
+import ../floor { Point }
 import ../game { Game, Undoing, in_seconds }
 import ../tea { TeaRound }
 import ./carts { DumplingCart, TeaCart }
 import ./people { Customer, HappyDiner, TeaDrinker }
 import ./scenery { DiningTable, Floor, Stripe, Walls }
+import ./strands { strands_of }
 import ./svg { moved, path_through }
 
 pub view Scene(shown: Game) {
@@ -29,20 +31,36 @@ view LunchLine(shown: Game) {
   live trail = shown.queue_trail()
   live length = shown.line.length()
   live ribbon = path_through(shown.line.points.map(point => point.vector()))
+  live strands = strands_of(shown.line.points)
   live way_back = List.filled_by(25, i => @trail.pose_at(F64(min(i * 150, @length))).position)
 
+  if not shown.phase.is_won() { <path class="way-back" d={path_through(@way_back)}/> }
   <path
     class="ribbon"
     class.straight={shown.phase.is_won()}
     class.empty={shown.queue.waiting.is_empty()}
     d={@ribbon}
   />
-  if not shown.phase.is_won() { <path class="way-back" d={path_through(@way_back)}/> }
 
   // The front of the line is drawn last, so that it's on top where the line crosses itself.
+  if not shown.phase.is_won() {
+    for i, strand in @strands key i {
+      <Strand points={strand} from_cart={@strands.size - 1 - i}/>
+    }
+  }
   for customer in shown.queue.waiting.reversed() {
     <Customer ticket={customer.ticket} pose={@trail.pose_at(F64(customer.behind_cart))}/>
   }
+}
+
+// Each strand is a little paler than the one ahead, so that laps which run together differ.
+view Strand(points: [Point], from_cart: Int) {
+  live path = path_through(points.map(point => point.vector()))
+
+  <g class="strand">
+    <path class="edge" d={@path}/>
+    <path class="core" d={@path} stroke="hsl(10 76% {min(48 + from_cart * 5 / 2, 92)}%)"/>
+  </g>
 }
 
 view TeaLine(round: TeaRound, seconds: F64) {
