@@ -49,5 +49,7 @@ aside { grid-area: aside; display: flex; flex-direction: column; gap: 1rem }
 
 /* This is the screen on which screen.stet turns the room on its side. */
 @media (max-width: 700px) and (orientation: portrait) {
-  main { --room-width: max(19rem, (100svh - 9.5rem) * 9300 / 13440) }
+  /* The list of windings needs the screen's whole width, even if the room is narrower. */
+  main { --room-width: 100% }
+  .room > :global(.stage) { max-width: max(19rem, (100svh - 9.5rem) * 9300 / 13440); margin-inline: auto }
 }

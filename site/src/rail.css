@@ -1,13 +1,14 @@
 .rail { display: flex; align-items: center; height: 2.75rem }
 .rail-end { display: flex; align-items: center; gap: 0.3rem; padding: 0 0.4rem; color: var(--gold); font-weight: 600 }
 
+.track { container-type: inline-size; flex: 1; display: flex }
+
 ol, .slack {
   display: flex;
-  gap: 0.3rem;
   height: 2rem;
   min-width: 0;
   margin: 0;
-  padding: 0 0 0 0.3rem;
+  padding: 0;
   list-style: none;
   background: linear-gradient(var(--gold), var(--gold)) center / 100% 2px no-repeat;
 }
@@ -33,13 +34,30 @@ li:nth-last-child(-n + 2) { flex: none }
   font-weight: 700;
 }
 
-/* A crowded rail keeps only the names nearest the cart, which are the next to be undone. */
-li:nth-last-child(n + 8) .name { display: none }
-
-@media (max-width: 1200px) {
-  li:nth-last-child(n + 4) .name { display: none }
+/* A tag has its full width if the later ones can have theirs, with the earlier ones all short.
+   Multiplying what's spare makes it jump from one width to the other. */
+.track .tag {
+  --short: clamp(1.9rem, 10cqw, 2.5rem);
+  --spare: calc(100cqw - var(--earlier-tags) * var(--short) - var(--full-from-here));
+  container: tag / inline-size;
+  justify-content: center;
+  gap: 0;
+  width: calc(clamp(var(--short), var(--spare) * 100000, var(--full)) - 2px);
+  margin: 0 1px;
+  padding: 0;
+  border-radius: min(1rem, 3cqw);
 }
 
-@media (max-width: 700px) {
-  li:nth-last-child(n + 2) .name, .rail-end span { display: none }
+@container tag (width > 3rem) {
+  .name { margin-left: 0.25rem }
+}
+
+/* Three names always fit. Saying so lets most tests read the list without a real browser. */
+@container tag (width <= 3rem) {
+  .over-three .rest { display: none }
+}
+
+@media (max-width: 700px), (max-height: 500px) {
+  .rail-end { padding: 0 0.15rem }
+  .rail-end span { display: none }
 }

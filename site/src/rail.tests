@@ -1,5 +1,6 @@
 import test_tabs { BrowserTab, css, open_tab }
-import ./player { open_muted, unwind_watching }
+import ./lunches { menu }
+import ./player { hold, is_inside, open_muted, unwind_watching }
 
 with test_tabs
 
@@ -63,4 +64,66 @@ test "the help's examples show the windings that it says they do" {
 
   expect tab.texts(css(".examples dd")).map(verdict => verdict == "These cancel.")
     == [true, false, false]
+}
+
+test "on a phone, Figure Eight's names are whole, and Long Life Noodle has initials" {
+  tab = open_tab("/")
+  tab.resize(390, 800)
+  expect tab.texts(css(".rail li")) == ["Jade", "Chili"]
+  tab.click(css("nav .title", text: "Long Life Noodle"))
+  expect tab.texts(css(".rail li")) == ["C", "C", "G", "I", "J", "P", "J", "I", "P", "G"]
+  tab.resize(1280, 800)
+  expect tab.texts(css(".rail li")) == menu[5].tangle.map(winding => "{winding.cloth.title}")
+}
+
+// Fails the test unless the tags from this one on are side by side, with all that's on them clear.
+fn expect_readable(tab: BrowserTab, first: Int) {
+  track = tab.bounding_box(css(".track"))
+  tags = tab.bounding_boxes(css(".rail li .tag"))
+  arrows = tab.bounding_boxes(css(".rail li svg"))
+  names = tab.bounding_boxes(css(".rail li .name"))
+  for i in first..tags.size {
+    expect is_inside(tags[i], track)
+      and is_inside(arrows[i], tags[i])
+      and is_inside(names[i], tags[i])
+    expect arrows[i].width >= 14.0 and names[i].height >= 14.0
+    expect arrows[i].x + arrows[i].width < names[i].x + 0.5
+    expect i == first or not tags[i].overlaps(tags[i - 1])
+  }
+
+  expect not tab.overflows_horizontally(css("html"))
+}
+
+test "each tag can be read, and only as many names are shortened as have to be, door's end first" {
+  set_time_limit(120s)
+  lunch = menu[each(0, 2, 3, 4, 5)]
+  tab = open_tab("/")
+  tab.click(css("nav .title", text: lunch.title))
+  for (width, height) in [
+    (390, 800), (390, 600), (568, 320), (667, 375), (701, 900), (844, 390), (901, 501), (1280, 800),
+  ] {
+    tab.resize(width, height)
+    expect_readable(tab, 0)
+    names = tab.texts(css(".rail li"))
+    shortened = names.count(name => name.size == 1)
+    for i, winding in lunch.tangle {
+      expect names[i] == if i < shortened { winding.cloth.title[..1] } else { winding.cloth.title }
+    }
+
+    // No tag is 55 pixels wider for having its whole name.
+    expect shortened == 0 or tab.bounding_box(css(".slack")).width < 55.0
+  }
+}
+
+test "a list of over ten windings stays on a phone's screen, with its last two tags clear" {
+  set_time_limit(120s)
+  tab = open_muted()
+  tab.set_frame_rate(10)
+  tab.click(css("nav .title", text: "Long Life Noodle"))
+
+  // This crosses Chili's stripe.
+  hold(tab, "up", 2500ms)
+  tab.resize(390, 800)
+  expect tab.count(css(".rail li")) == 11
+  expect_readable(tab, 9)
 }
