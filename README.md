@@ -23,12 +23,14 @@ tried only in Chromium.
   the way to cross it. A yellow glow leads back along the line from the cart.
 - The list shows every table's name when they all fit. Otherwise it shortens them to initials, from
   the door's end, and no more of them than it has to. In a window that's at least 390 pixels wide, ten
-  windings can all be read. A longer list may overlap at the door's end.
+  windings can all be read. A longer list may overlap at the door's end. A pair that's canceling
+  counts toward what has to fit.
 - The line has an outline, and grows paler from the cart to the door. Where it crosses itself, the
   strand nearer the cart is on top. Customers stand on top of all the strands, in the same order.
 - "Undone!" shows for a second after an undoing, on a plate of its own, above all else in the room.
-- On a phone, held either way, the room, the list, the time, the bumps and the caption are all in view
-  together, in a lunch and in its replay. That's tested at 390x800 and 844x390.
+- On a small screen the time and the bumps move up beside the title, and on a phone that's on its side
+  everything else stands beside the room. At 390x800 and 844x390 the room, the list, the time, the
+  bumps and the caption are in view together, in a lunch and in its replay.
 - The tea cart never stops. Your customers slip through its line, but your cart bounces off it.
 - There are six lunches and a random one. Stars are for finishing, for beating a time and for not
   bumping anything. The six keep your best time and their stars, which may come from different tries.
@@ -98,7 +100,11 @@ The rest is only tested:
 - Where the line, the glow, the stripes, the tables, the carts and the people are drawn, and which way
   the arrows, the casters and the windings' icons point.
 - From the pixels of screenshots: that the five tables differ in color, that each stripe and each tag
-  has its table's, and that the arrows and the glow can be seen.
+  has its table's, that the arrows and the glow can be seen, that nothing covers "Undone!", and which
+  strand is on top at the few crossings where nobody stands.
+- What's in view on a phone, and which names the list shortens.
+- That a replay stands still behind the help, and that the same pushes give the same times and bumps
+  as they always have.
 
 Nothing checks what comes out of the browser's speaker (speaker.stet), or the other colors, the fades
 and the decoration.

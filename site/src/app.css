@@ -2,9 +2,9 @@ main {
   /* The room is as wide as it can be while all of it stays in the window. */
   --room-width: max(24rem, (100svh - 8rem) * 13440 / 9300);
   display: grid;
-  grid-template: "header room" auto "aside room" 1fr / 18.5rem minmax(0, var(--room-width));
+  grid-template: "header room" auto "aside room" auto "aside caption" 1fr / 18.5rem minmax(0, var(--room-width));
   justify-content: center;
-  gap: 0.75rem 1.5rem;
+  gap: 0 1.5rem;
   min-height: 100dvh;
   max-width: none;
   padding: 0.75rem 1.25rem;
@@ -15,10 +15,12 @@ main {
 header { grid-area: header; display: flex; align-items: end; gap: 0.25rem }
 h1 { flex: 1; margin: 0; font-size: 2.3rem; line-height: 1; color: var(--gold) }
 h1 small { display: block; font: italic 1.1rem / 1.5 var(--font-heading); color: var(--paper) }
-aside { grid-area: aside; display: flex; flex-direction: column; gap: 1rem }
+aside { grid-area: aside; display: flex; flex-direction: column; gap: 1rem; margin-top: 0.75rem }
 .room { grid-area: room }
 
 .caption {
+  grid-area: caption;
+  align-self: start;
   display: flex;
   flex-wrap: wrap;
   align-items: center;
@@ -33,18 +35,39 @@ aside { grid-area: aside; display: flex; flex-direction: column; gap: 1rem }
 /* This keeps the buttons still while the words change. */
 .caption p:not(:only-child) { flex: 1 1 18rem; text-align: start }
 
-@media (max-width: 900px) {
+/* This is the screen on which screen.stet moves the figures up to the masthead. */
+@media (max-width: 900px), (max-height: 500px) {
   main {
-    grid-template: "header" auto "room" auto "aside" 1fr / minmax(0, var(--room-width));
-    gap: 0.25rem;
+    grid-template: "header" auto "room" auto "caption" auto "aside" 1fr / minmax(0, var(--room-width));
     padding: 0.4rem 0.6rem 2rem;
   }
 
-  header { align-items: center }
-  h1 { font-size: 1.4rem }
-  h1 small { display: inline; font-size: 1rem }
+  header { align-items: center; gap: 0.15rem }
+  h1 { font-size: min(1.2rem, 4.9vw) }
+  h1 small { font-size: 0.8rem; line-height: 1.2 }
   .caption p { font-size: 1.05rem }
+  aside { margin-top: 0.5rem }
   aside > :global(.replay) { order: -1 }
+}
+
+/* On a phone that's on its side, the room takes the whole height, and the rest scrolls beside it. */
+@media (min-width: 660px) and (max-height: 500px) {
+  main {
+    --room-width: calc((100svh - 3.5rem) * 13440 / 9300);
+    grid-template:
+      "header room" auto "caption room" auto "aside room" 1fr
+      / minmax(14.5rem, 22rem) minmax(24rem, var(--room-width));
+    column-gap: 0.75rem;
+    padding-block: 0.4rem 0.3rem;
+  }
+
+  .room { position: sticky; top: 0.4rem; align-self: start }
+}
+
+/* Here the masthead is too narrow for the figures to go beside the title. */
+@media (max-width: 359px), (min-width: 660px) and (max-height: 500px) {
+  header { flex-wrap: wrap }
+  header > :global(.figures) { order: 1; width: 100% }
 }
 
 /* This is the screen on which screen.stet turns the room on its side. */

@@ -6,9 +6,10 @@ import ./help { Help }
 import ./menu_board { MenuBoard }
 import ./play
 import ./rail { Rail }
-import ./receipt { Receipt }
+import ./receipt { Figures, Receipt }
 import ./replay
 import ./replay_panel { ReplayPanel }
+import ./screen
 import ./sound
 import ./speaker { Speaker, WebAudio }
 import ./stage { Stage }
@@ -25,8 +26,8 @@ view Page() {
     <section class="room">
       <Rail shown={replay.shown}/>
       <Stage/>
-      <Caption/>
     </section>
+    <Caption/>
     <aside>
       <Receipt/>
       if replay.is_open { <ReplayPanel/> } else { <MenuBoard/> }
@@ -40,7 +41,8 @@ view Masthead() {
   live sound_label = if sound.is_on { "Mute" } else { "Unmute" }
 
   <header>
-    <h1 id="title"><small>"Unwinding the "</small>"Lunch Line"</h1>
+    <h1><small>"Unwinding the "</small>"Lunch Line"</h1>
+    if screen.is_small { <Figures/> }
     <button
       class="ghost icon"
       aria-label={@sound_label}

@@ -29,7 +29,7 @@ pub fn start(take chosen: Lunch) {
   replay.close()
 
   // On a phone, the menu is far below the room.
-  Window.scroll_into_view("title")
+  Window.scroll("html", 0, 0)
 }
 
 pub fn start_over() { start(@lunch) }

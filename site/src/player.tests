@@ -12,7 +12,7 @@ pub fn open_muted() -> BrowserTab {
   tab
 }
 
-pub fn figures(tab: BrowserTab) -> List<Text> { tab.texts(css(".receipt dd")) }
+pub fn figures(tab: BrowserTab) -> List<Text> { tab.texts(css(".figures dd")) }
 
 pub fn numbers_in(text: Str) -> List<F64> {
   text.words().list().filter_map(word => word.to_float())

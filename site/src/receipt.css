@@ -25,6 +25,12 @@ dl {
 dl div { display: block }
 dt { font-size: 0.7rem; letter-spacing: 0.08em; text-transform: uppercase; color: #75573f }
 dd { margin: 0; font-size: 1.5rem; font-weight: 700; line-height: 1.2; font-variant-numeric: tabular-nums }
+
+/* Away from the receipt, the figures have a slip of paper to themselves. */
+.slip { grid-template-columns: auto minmax(4rem, auto) auto; padding: 0.15rem 0.4rem; border: 0; border-radius: 6px; background: var(--paper) }
+.slip dt { font-size: 0.625rem; line-height: 1.3; letter-spacing: 0 }
+.slip dd { font-size: 1.125rem; color: #3a2218 }
+
 .buttons { display: grid; grid-template-columns: 1fr 1fr; gap: 0.4rem }
 button { background: #eddcb9 }
 button:not(:disabled):hover { background: #e4cd9f }

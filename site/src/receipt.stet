@@ -4,17 +4,14 @@ import ./menu_board { Star }
 import ./play
 import ./replay
 import ./scores { Goal, Score }
+import ./screen
 import ./wording { clock_text }
 
 pub view Receipt() {
   <section class="receipt light">
     <h2>{play.lunch.title}</h2>
     <p class="note">{play.lunch.note}</p>
-    <dl>
-      <div><dt>"Windings"</dt><dd>"{replay.shown.line.windings.list.size}"</dd></div>
-      <div><dt>"Time"</dt><dd>{clock_text(replay.shown.clock)}</dd></div>
-      <div><dt>"Bumps"</dt><dd>"{replay.shown.bumps}"</dd></div>
-    </dl>
+    if not screen.is_small { <Figures/> }
     <ul>
       for goal in Goal.all { <GoalRow goal={goal}/> }
     </ul>
@@ -23,6 +20,14 @@ pub view Receipt() {
       <button on.click={play.start_over()}><Icon name={icons.undo_2}/>"Start over"</button>
     </div>
   </section>
+}
+
+pub view Figures() {
+  <dl class="figures" class.slip={screen.is_small}>
+    <div><dt>"Windings"</dt><dd>"{replay.shown.line.windings.list.size}"</dd></div>
+    <div><dt>"Time"</dt><dd>{clock_text(replay.shown.clock)}</dd></div>
+    <div><dt>"Bumps"</dt><dd>"{replay.shown.bumps}"</dd></div>
+  </dl>
 }
 
 view GoalRow(goal: Goal) {

@@ -1,6 +1,6 @@
-import test_tabs { css, open_blank_tab, open_tab, role, wait }
+import test_tabs { BoundingBox, BrowserTab, css, open_blank_tab, open_tab, role, wait }
 import vectors { vec2 }
-import ./player { cart_position, hold }
+import ./player { cart_position, drive_figure_eight, figures, hold, is_inside, open_muted }
 
 with test_tabs
 
@@ -39,4 +39,54 @@ test "the room is drawn where the pointer takes it to be, upright or on its side
   (room, cart) = (tab.bounding_box(role(:img, "The dining room")), tab.bounding_box(css(".halo")))
   expect ((cart.x + cart.width / 2.0 - room.x) / room.width).is_near(across, 0.005)
   expect ((cart.y + cart.height / 2.0 - room.y) / room.height).is_near(down, 0.005)
+}
+
+data Phone { width: Int, height: Int, least_room: F64 }
+
+const phones: List<Phone> = [
+  Phone { width: 390, height: 800, least_room: 370.8 },
+  Phone { width: 844, height: 390, least_room: 440.0 },
+]
+
+// Fails the test unless the room, the list, the figures and the caption are all in view, and apart.
+fn expect_in_view(tab: BrowserTab, phone: Phone) {
+  window = BoundingBox { x: 0.0, y: 0.0, width: F64(phone.width), height: F64(phone.height) }
+  parts = tab.bounding_boxes(css(".stage, .rail, .figures dt, .figures dd, .caption > *"))
+  expect parts.size >= 9
+  for i, part in parts {
+    expect is_inside(part, window) and not parts[..i].any(other => other.overlaps(part))
+  }
+
+  expect tab.bounding_box(role(:img, "The dining room")).width >= phone.least_room
+  expect not tab.overflows_horizontally(css("html"))
+}
+
+test "on a phone held either way, all that's needed to play a lunch is in view" {
+  set_time_limit(120s)
+  phone = each(phones)
+  tab = open_muted()
+  tab.resize(phone.width, phone.height)
+  tab.set_frame_rate(10)
+  tab.click(css("nav .title", text: "Long Life Noodle"))
+  expect_in_view(tab, phone)
+  hold(tab, "right", 1s)
+  expect figures(tab)[..2] == ["10", "0:01.0"]
+  expect_in_view(tab, phone)
+}
+
+test "on a phone held either way, it's all in view after a win and all through the replay" {
+  set_time_limit(120s)
+  phone = each(phones)
+  tab = open_muted()
+  drive_figure_eight(tab)
+  tab.resize(phone.width, phone.height)
+  expect_in_view(tab, phone)
+  tab.click("Watch the replay")
+  for _ in 0..4 {
+    expect_in_view(tab, phone)
+    wait(2500ms)
+  }
+
+  expect tab.is_visible("And the line runs straight.") and figures(tab) == ["0", "0:10.2", "0"]
+  expect_in_view(tab, phone)
 }
