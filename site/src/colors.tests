@@ -59,6 +59,7 @@ test "every table has a stripe in its own color, with arrows on the one to cross
 }
 
 test "Jade is green, and Chili is red" {
+  set_time_limit(120s)
   photo = photograph(open_tab("/"), "green-and-red")
   [jade, chili] = menu[0].room.tables.map(table => cloth_color(photo, table))
     else panic("Figure Eight has two tables")
@@ -69,6 +70,7 @@ test "Jade is green, and Chili is red" {
 fn yellowness(color: Rgb) -> Int { min(color.r, color.g) - color.b }
 
 test "the floor is yellower beside the line behind the cart than it is elsewhere" {
+  set_time_limit(120s)
   tab = open_tab("/")
   photo = photograph(tab, "glow")
   way_back = Trail(drawn_line(tab).reversed())

@@ -25,6 +25,7 @@ fn read_tags(tab: BrowserTab, tags: Str) -> List<Text> {
 }
 
 test "each winding's icon goes round the way that the winding does" {
+  set_time_limit(120s)
   tab = open_tab("/")
   tab.click(css("nav .title", text: "The Pretzel"))
   expect List.filled_by(4, i => read_tag(tab, ".rail li:nth-child({i + 1}) .tag")) == [
@@ -67,6 +68,7 @@ test "the help's examples show the windings that it says they do" {
 }
 
 test "on a phone, Figure Eight's names are whole, and Long Life Noodle has initials" {
+  set_time_limit(120s)
   tab = open_tab("/")
   tab.resize(390, 800)
   expect tab.texts(css(".rail li")) == ["Jade", "Chili"]

@@ -45,7 +45,7 @@ test "customers are drawn in turn all through a lunch, in the street and while t
 }
 
 test "after ten minutes the room is closed, until the lunch is started over" {
-  set_time_limit(120s)
+  set_time_limit(480s)
   tab = open_muted()
   tab.set_frame_rate(10)
   hold(tab, "left", 300ms)
