@@ -31,7 +31,6 @@ view LunchLine(shown: Game) {
   live trail = shown.queue_trail()
   live length = shown.line.length()
   live ribbon = path_through(shown.line.points.map(point => point.vector()))
-  live strands = strands_of(shown.line.points)
   live way_back = List.filled_by(25, i => @trail.pose_at(F64(min(i * 150, @length))).position)
 
   if not shown.phase.is_won() { <path class="way-back" d={path_through(@way_back)}/> }
@@ -43,24 +42,25 @@ view LunchLine(shown: Game) {
   />
 
   // The front of the line is drawn last, so that it's on top where the line crosses itself.
-  if not shown.phase.is_won() {
-    for i, strand in @strands key i {
-      <Strand points={strand} from_cart={@strands.size - 1 - i}/>
-    }
-  }
+  if not shown.phase.is_won() { <Strands paths={strand_paths(shown.line.points)}/> }
   for customer in shown.queue.waiting.reversed() {
     <Customer ticket={customer.ticket} pose={@trail.pose_at(F64(customer.behind_cart))}/>
   }
 }
 
-// Each strand is a little paler than the one ahead, so that laps which run together differ.
-view Strand(points: [Point], from_cart: Int) {
-  live path = path_through(points.map(point => point.vector()))
+fn strand_paths(points: [Point]) -> List<Text> {
+  strands_of(points).map(strand => path_through(strand.map(point => point.vector())))
+}
 
-  <g class="strand">
-    <path class="edge" d={@path}/>
-    <path class="core" d={@path} stroke="hsl(10 76% {min(48 + from_cart * 5 / 2, 92)}%)"/>
-  </g>
+// Each strand is a little paler than the one ahead, so that laps which run together differ.
+view Strands(paths: [Text]) {
+  for i, path in paths key i {
+    from_cart = paths.size - 1 - i
+    <g class="strand">
+      <path class="edge" d={path}/>
+      <path class="core" d={path} stroke="hsl(10 76% {min(48 + from_cart * 5 / 2, 92)}%)"/>
+    </g>
+  }
 }
 
 view TeaLine(round: TeaRound, seconds: F64) {
