@@ -39,8 +39,33 @@ tried only in Chromium.
 - The replay runs at 2.5 times the game's speed, and at 0.6 times within 0.6 seconds of an undoing.
 - The help pauses a lunch or a replay, and either stays paused when the help closes. A replay never
   moves while the help is open, and afterwards P or its play button carries on from where it was.
+  Leaving the window pauses either one too.
 - There's no sound until a key has been pressed, or a click or touch has been made, since browsers
   don't allow it. A touch counts only when the finger lifts.
+
+## Banquets
+
+Nested Baskets and Lotus Wrap allow one fold, and Wedding Feast allows two. They keep times and stars
+as the six do, and their pars can be beaten with the best folds, but not by only following the glow.
+The six and Chef's Surprise have no folds.
+
+- A table is in reach when the cart's center is within 1.5 meters of its own. With a fold left it's
+  marked, and F or the button beside the caption folds it. Where F steers, use the button.
+- Nothing folds out of reach, with no folds left, before the first push, while paused, behind the
+  help, in a replay, after a win or after closing. Such a press is forgotten, and uses nothing up.
+- The table and its stripe go, and leave a faint mark that the cart and the line can cross. The tea
+  cart keeps its route, and diners sit only at standing tables. Starting over stands them all up.
+- Every winding round that table leaves the list. Opposites that are now neighbors then cancel, the
+  pair nearest the door first. They're shown going, and the page says how many went.
+- The line shuffles tight from where it lay. Once nothing holds it and the cart is still, it's straight
+  within ten seconds, and serving waits for that.
+- Banquet Surprise has four or five tables, seven to ten windings, one fold and no saved score. One
+  table's fold leaves at least two windings fewer than any other's. Nothing says which that is.
+- "Next lunch" leads from Long Life Noodle through the three banquets to Banquet Surprise, which it
+  then repeats.
+- In the replay a table folds when it did in play, and the replay slows there as at an undoing. Its
+  list has every winding that the fold took off, with the fold's time: first the table's own, as
+  folded away, and then both of each pair, in the order that they canceled.
 
 ## Limits
 
