@@ -80,5 +80,6 @@ task pause_when_left {
   loop {
     await Window.wait_for(["blur"])
     pause()
+    replay.pause()
   }
 }

@@ -210,6 +210,20 @@ test "the help pauses the replay, which stays paused until P is pressed" {
   expect paused_at < replay_clock(tab) <= paused_at + 45
 }
 
+test "leaving the window pauses the replay, which stays paused until it's played" {
+  set_time_limit(120s)
+  tab = open_replay()
+  wait(500ms)
+  paused_at = replay_clock(tab)
+  tab.hide()
+  tab.show()
+  wait(1s)
+  expect paused_at > 0 and replay_clock(tab) == paused_at
+  tab.click("Play the replay")
+  wait(300ms)
+  expect paused_at < replay_clock(tab) <= paused_at + 45
+}
+
 type Motion = playing | sent_to_an_undoing | paused | dragged
 
 test "however the replay is moving, it stands still from when the help opens until it's played" {
