@@ -69,6 +69,69 @@ pub fn Windings.turn_to_undo(self, cloth: Cloth) -> Turn? {
   if last.cloth == cloth { last.turn.opposite() } else { none }
 }
 
+// What a fold did with each winding. The numbers are places in the list as it was before.
+pub data Removal {
+  before: List<Winding>,
+  folded: List<Int> = [],
+  // These are in the order that they canceled, and each has the one nearer the door first.
+  pairs: List<(Int, Int)> = [],
+  kept: List<Int> = [],
+}
+
+pub fn Removal.count(self) -> Int { @folded.size + 2 * @pairs.size }
+
+// Takes off every winding round one table, and then the opposites that this makes neighbors. Going
+// from the door, the pair that's met first is always the one nearest to it.
+pub fn Windings.fold_away(edit self, cloth: Cloth) -> Removal {
+  claim @list == without(old @list, cloth)
+  claim result.before == old @list and accounts_for(result, cloth, @list)
+
+  var removal = Removal { before: @list }, left = List<Winding>()
+  for at, winding in @list {
+    if winding.cloth == cloth {
+      removal.folded.push(at)
+    } else if left.last() is some(neighbor) and winding.undoes(neighbor) {
+      _ = left.pop()
+      removal.pairs.push((removal.kept.remove(left.size), at))
+    } else {
+      left.push(winding)
+      removal.kept.push(at)
+    }
+  }
+
+  @list = left
+  removal
+}
+
+// The list that's made by adding each winding in turn, apart from those round this table.
+pub spec fn without(list: [Winding], cloth: Cloth) -> [Winding] {
+  claim has_nothing_to_cancel(result)
+
+  last = list.last() else return []
+  earlier = without(list[..list.size - 1], cloth)
+  if last.cloth == cloth { earlier } else { with_winding(earlier, last) }
+}
+
+// Whether a removal took just this table's windings and some opposites, and left the rest in order.
+// This owes nothing to `without`.
+pub spec fn accounts_for(removal: Removal, cloth: Cloth, left: [Winding]) -> Bool {
+  Removal { before, folded, pairs, kept } = removal
+  folded == range_list(0, before.size).filter(at => before[at].cloth == cloth)
+    and left.size == kept.size
+    and left.size + folded.size + 2 * pairs.size == before.size
+    and (every i, at in kept {
+      0 <= at < before.size and left[i] == before[at] and left[i].cloth != cloth
+    })
+    and (every later in 0..kept.size {
+      every earlier in 0..later { kept[earlier] < kept[later] }
+    })
+    and every (first, second) in pairs {
+      0 <= first < second < before.size
+        and are_opposite(before[first], before[second])
+        and every at in kept { at < first or second < at }
+    }
+}
+
 pub spec fn are_opposite(a: Winding, b: Winding) -> Bool { a.cloth == b.cloth and a.turn != b.turn }
 
 pub spec fn has_nothing_to_cancel(list: [Winding]) -> Bool {

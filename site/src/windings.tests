@@ -35,3 +35,62 @@ test "what has come undone is listed from the cart's end, and a new winding hide
     == [ccw(:chili), cw(:jade)]
   expect windings_from(earlier.list + [cw(:jade)]).undone_since(earlier).is_empty()
 }
+
+test "a fold takes off its table's windings, and then the pairs that meet, from the inside out" {
+  var windings = windings_from([cw(:jade), cw(:chili), cw(:ginger), ccw(:chili), ccw(:jade)])
+  removal = windings.fold_away(:ginger)
+  expect windings.list.is_empty() and removal.count() == 5
+  expect removal.folded == [2] and removal.pairs == [(1, 3), (0, 4)]
+}
+
+test "when a winding has an opposite on each side, the one nearer the door cancels it" {
+  var windings = windings_from([cw(:jade), cw(:plum), ccw(:jade), cw(:plum), cw(:jade)])
+  removal = windings.fold_away(:plum)
+  expect removal.pairs == [(0, 2)] and removal.kept == [4] and windings.list == [cw(:jade)]
+}
+
+test "folding a table that has no windings changes nothing" {
+  list = each(List<Winding>(), [cw(:jade), cw(:jade)])
+  var windings = windings_from(list)
+  expect windings.fold_away(:plum).count() == 0 and windings.list == list
+}
+
+// The rule just as it's worded, which looks for each pair afresh from the door.
+fn slow_fold(before: [Winding], cloth: Cloth) -> Removal {
+  places = List.filled_by(before.size, at => at)
+  var removal = Removal {
+    before,
+    folded: places.filter(at => before[at].cloth == cloth),
+    kept: places.filter(at => before[at].cloth != cloth),
+  }
+
+  var i = 1
+  while i < removal.kept.size {
+    (first, second) = (removal.kept[i - 1], removal.kept[i])
+    if before[first].cloth == before[second].cloth and before[first].turn != before[second].turn {
+      removal.pairs.push((first, second))
+      removal.kept.remove_range(i - 1, i + 1)
+      i = 1
+    } else {
+      i += 1
+    }
+  }
+
+  removal
+}
+
+test "a fold does just what the slow rule does, to every list of six windings round three tables" {
+  kinds = [cw(:jade), ccw(:jade), cw(:chili), ccw(:chili), cw(:plum)]
+  for number in 0..kinds.size.pow(6) {
+    var windings = windings_from(List.filled_by(6, i => kinds[number / 5.pow(i) % 5]))
+    expected = slow_fold(windings.list, :plum)
+    expect windings.fold_away(:plum) == expected
+    expect windings.list == expected.kept.map(at => expected.before[at])
+  }
+}
+
+test "a fold does just what the slow rule does, to any list" (tangle: List<Winding>, cloth: Cloth) {
+  var windings = windings_from(tangle)
+  expected = slow_fold(windings.list, cloth)
+  expect windings.fold_away(cloth) == expected
+}
