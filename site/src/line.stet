@@ -4,7 +4,7 @@ import ./floor {
   Point, Table, distance, door, have_own_cloths, is_open, spot_distance, table_radius,
 }
 import ./stripes { after_step, in_order, is_outside, windings_of }
-import ./windings { Windings }
+import ./windings { Cloth, Removal, Windings, accounts_for, without }
 
 pub type Line {
   pub readonly tables: List<Table>,
@@ -42,7 +42,7 @@ pub fn Line.is_straight(self) -> Bool {
 }
 
 // Draws the cart's end on to `point`, unless a table is in the way. Nothing else changes the
-// windings.
+// windings, apart from a fold.
 pub fn Line.lead_to(edit self, point: Point) -> Bool {
   claim result == is_open(old @tables, old @end(), point)
   claim if result { @points == old @points + [point] } else { identical(self, old self) }
@@ -53,6 +53,18 @@ pub fn Line.lead_to(edit self, point: Point) -> Bool {
   stripes.wind(edit @windings, @tables, from, point)
   @points.push(point)
   true
+}
+
+// Takes a table out of the room. The line stays just where it lay.
+pub fn Line.fold_away(edit self, cloth: Cloth) -> Removal {
+  claim @points == old @points
+  claim @tables == old @tables.filter(table => table.cloth != cloth)
+  claim @windings.list == without(old @windings.list, cloth)
+  claim result.before == old @windings.list and accounts_for(result, cloth, @windings.list)
+
+  proof stripes.folding_keeps_windings(@points, @tables, cloth)
+  @tables = @tables.filter(table => table.cloth != cloth)
+  @windings.fold_away(cloth)
 }
 
 // Whether two lines are the same tangle, however tight each one is.

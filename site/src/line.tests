@@ -34,3 +34,15 @@ test "a corner can be added and moved on open floor, but not onto a table" {
   line.move_corner(1, at(1500, 4000))
   expect line.points == [door, at(1000, 4000), at(0, 7000)]
 }
+
+test "a fold leaves the line where it lay, and opens the floor where the table stood" {
+  var line = line_along([at(6000, 4000), at(0, 7000), at(-6000, 4000)])
+  expect line.windings.list == [cw(:jade), cw(:chili)]
+  lay = copy line.points
+  expect line.fold_away(:chili).folded == [1]
+  expect line.points == lay and line.windings.list == [cw(:jade)]
+
+  // This crosses Chili's place, and then its stripe.
+  expect line.lead_to(at(0, 4000)) and line.lead_to(at(0, 7000)) and line.lead_to(at(-6000, 7000))
+  expect line.windings.list == [cw(:jade)] and not line.lead_to(at(4000, 3250))
+}

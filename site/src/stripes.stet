@@ -2,7 +2,7 @@
 // from the door, and a path gains a winding whenever it crosses one. Stripes laid like this never
 // meet, and a straight line from the door crosses none of them.
 import ./floor { Point, Table, cross, door }
-import ./windings { Turn, Winding, Windings, has_nothing_to_cancel, with_winding }
+import ./windings { Cloth, Turn, Winding, Windings, has_nothing_to_cancel, with_winding, without }
 
 part lemmas/stripes
 
@@ -139,6 +139,18 @@ pub proof fn cutting_keeps_windings(path: [Point], tables: [Table], at: Int) {
   } else {
     cutting_keeps_windings(shorter, tables, at)
   }
+}
+
+// This is why folding is safe. Taking a table's windings off the list gives just what you'd get by
+// walking the path afresh, in a room that never had that table.
+pub proof fn folding_keeps_windings(path: [Point], tables: [Table], cloth: Cloth) {
+  claim without(windings_of(path, tables), cloth)
+    == windings_of(path, tables.filter(table => table.cloth != cloth))
+
+  if path.size < 2 { return }
+  shorter = path[..path.size - 1]
+  folding_keeps_windings(shorter, tables, cloth)
+  step_without(windings_of(shorter, tables), tables, cloth, path[path.size - 2], path[path.size - 1])
 }
 
 pub proof fn straight_has_no_windings(tables: [Table], end: Point) {

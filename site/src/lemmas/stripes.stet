@@ -96,3 +96,29 @@ proof fn keeps_the_rest(list: [Winding], tables: [Table], a: Point, b: Point, at
   keeps_the_rest(list, others, a, b, at)
   if at < backed.size { keeps_the_rest(backed, others, a, b, at) }
 }
+
+// A step and a fold can come in either order.
+proof fn step_without(list: [Winding], tables: [Table], cloth: Cloth, a: Point, b: Point) {
+  claim without(after_step(list, tables, a, b), cloth)
+    == after_step(without(list, cloth), tables.filter(table => table.cloth != cloth), a, b)
+
+  last = tables.last() else return
+  others = tables[..tables.size - 1]
+  clockwise = Winding { cloth: last.cloth, turn: :clockwise }
+  counterclockwise = Winding { cloth: last.cloth, turn: :counterclockwise }
+  step_without(list, others, cloth, a, b)
+  step_without(with_winding(list, counterclockwise), others, cloth, a, b)
+  winding_without(after_step(list, others, a, b), clockwise, cloth)
+  winding_without(list, counterclockwise, cloth)
+}
+
+// So can a new winding and a fold.
+proof fn winding_without(list: [Winding], winding: Winding, cloth: Cloth) {
+  claim without(with_winding(list, winding), cloth)
+    == if winding.cloth == cloth { without(list, cloth) } else { with_winding(without(list, cloth), winding) }
+
+  last = list.last() else return
+  if windings.are_opposite(last, winding) {
+    windings.opposites_cancel(without(list[..list.size - 1], cloth), last, winding)
+  }
+}
