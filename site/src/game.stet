@@ -3,14 +3,14 @@
 import vectors { vec2 }
 import ./cart { Cart, angle_of }
 import ./diners { Diner, seats_for }
-import ./floor { Point, Vector }
+import ./floor { Point, Table, Vector, distance_squared }
 import ./line { Line, is_one_step_on }
 import ./lunches { Lunch }
 import ./queue { Queue }
 import ./tea { TeaRound }
 import ./tightening { follow, tighten }
 import ./trail { Trail }
-import ./windings { Winding }
+import ./windings { Removal, Winding, accounts_for, without }
 
 pub const ticks_per_second = 60
 pub const closing_time: Int = 10 * 60 * ticks_per_second
@@ -25,6 +25,9 @@ const spare_length = 20_000
 const bump_speed = 900.0
 const bump_ticks = 45
 
+// A table can be folded when the cart's center is this close to its own.
+pub const reach = 1500
+
 const serving_ticks = 6
 const full_braking_speed = 1000.0
 
@@ -36,6 +39,9 @@ pub fn Phase.is_won(self) -> Bool { self is :serving | :served }
 
 // The moment when a winding met its opposite, and where the cart was.
 pub data Undoing { winding: Winding, clock: Int, ticks: Int, place: Vector }
+
+// A table that was folded away, just after the tick that these times are for.
+pub data Fold { table: Table, clock: Int, ticks: Int, removal: Removal }
 
 pub type Game {
   pub readonly line: Line,
@@ -49,6 +55,8 @@ pub type Game {
   pub readonly clock: Int = 0,
   pub readonly bumps: Int = 0,
   pub readonly undoings: List<Undoing> = [],
+  pub readonly folds: List<Fold> = [],
+  pub readonly folds_left: Size,
   shaken_until: Int = 0,
   longest_line: Int,
 }
@@ -70,6 +78,7 @@ pub type Game {
 pub fn Game.new(lunch: Lunch) -> Game {
   claim result.phase == :waiting and result.undoings.is_empty()
   claim result.line.tables == lunch.room.tables
+  claim result.folds.is_empty() and result.folds_left == lunch.folds
 
   line = lunch.room.tangle(lunch.tangle)
   Game {
@@ -77,6 +86,7 @@ pub fn Game.new(lunch: Lunch) -> Game {
     queue: Queue(min(line.length() / room_per_customer, most_customers), line.length()),
     cart: Cart(line.end().vector(), angle_of(way_out(line))),
     tea: TeaRound(lunch.room.tea_route, lunch.drinkers),
+    folds_left: lunch.folds,
     longest_line: line.length() + spare_length,
   }
 }
@@ -105,6 +115,50 @@ pub fn Game.is_timing(self, push: Vector) -> Bool {
   @phase == :unwinding or (@phase == :waiting and push.length() > 0.0)
 }
 
+// The table that a fold would take now, if there can be one.
+pub fn Game.table_to_fold(self) -> Table? {
+  if @phase != :unwinding or @folds_left == 0 { return none }
+  @line.tables.first_where(table => distance_squared(table.center, @line.end()) <= reach * reach)
+}
+
+// Folds the table that's in reach. That comes between two ticks, and takes no time.
+pub fn Game.fold(edit self) {
+  spec can_fold = old @phase == :unwinding
+    and old @folds_left > 0
+    and any table in old @line.tables { is_in_reach(table, old @line.end()) }
+  claim if can_fold { is_one_fold_on(self, old self) } else { identical(self, old self) }
+
+  table = @table_to_fold() else return
+  removal = @line.fold_away(table.cloth)
+  @folds.push(Fold { table, clock: @clock, ticks: @ticks, removal })
+  @folds_left -= 1
+}
+
+spec fn is_in_reach(table: Table, cart: Point) -> Bool {
+  (across, down) = (table.center.x - cart.x, table.center.y - cart.y)
+  across * across + down * down <= 1500 * 1500
+}
+
+// Whether one table that was in reach has gone with its windings, and nothing else has moved.
+spec fn is_one_fold_on(later: Game, earlier: Game) -> Bool {
+  fold = later.folds.last() else return false
+  (cloth, list) = (fold.table.cloth, earlier.line.windings.list)
+  earlier.line.tables.has(fold.table)
+    and is_in_reach(fold.table, earlier.line.end())
+    and later.line.tables == earlier.line.tables.filter(table => table.cloth != cloth)
+    and later.line.points == earlier.line.points
+    and later.line.windings.list == without(list, cloth)
+    and fold.removal.before == list
+    and accounts_for(fold.removal, cloth, later.line.windings.list)
+    and (fold.clock, fold.ticks) == (earlier.clock, earlier.ticks)
+    and later.folds == earlier.folds + [fold]
+    and later.folds_left == earlier.folds_left - 1
+    and identical(
+      Game { ..later, line: earlier.line, folds: earlier.folds, folds_left: earlier.folds_left },
+      earlier,
+    )
+}
+
 pub fn Game.tick(edit self, push: Vector) {
   claim @ticks == old @ticks + 1
 
@@ -130,6 +184,9 @@ pub fn Game.tick(edit self, push: Vector) {
   // Only the cart's own step changes the windings, so waiting never undoes one.
   claim is_one_step_on(@line, old @line)
   claim if @line.end() == old @line.end() { @line.windings == old @line.windings }
+
+  // A tick folds nothing, and gives no fold back.
+  claim @folds == old @folds and @folds_left == old @folds_left
 
   // The list of undoings gains what this tick took off the line, with the time, and nothing else.
   claim notes_what_came_undone(self, old self)

@@ -3,6 +3,7 @@ import ./floor { Across, Down, Point, Table, Vector }
 import ./game { Game }
 import ./line { Line }
 import ./trail { Trail }
+import ./windings { Winding }
 
 pub fn at(x: Across, y: Down) -> Point { Point { x, y } }
 
@@ -26,6 +27,29 @@ pub fn retracing_push(game: Game) -> Vector {
 pub fn unwound(take game: Game) -> Game {
   while game.phase is :waiting | :unwinding { game.tick(retracing_push(game)) }
   game
+}
+
+// Drives to each place in turn, and stops at the last.
+pub fn driven(take game: Game, places: [Point]) -> Game {
+  for place in places {
+    while game.phase is :waiting | :unwinding {
+      way = place.vector() - game.cart.position
+      if way.length() < 60.0 and game.cart.velocity.length() < 100.0 { break }
+      game.tick((way - game.cart.velocity * 0.25) / 400.0)
+    }
+  }
+
+  game
+}
+
+pub fn folded(take game: Game) -> Game {
+  game.fold()
+  game
+}
+
+// The list as the ticket writes it, such as "+Jade -Plum", where + is clockwise.
+pub fn spelled(list: [Winding]) -> Text {
+  list.map(it => "{if it.turn == :clockwise { "+" } else { "-" }}{it.cloth.title}").join(" ")
 }
 
 // From the door, people queue out past the doormat and then along the pavement, clear of the wall.

@@ -10,6 +10,7 @@ pub data Lunch {
   drinkers: Size,
   par_seconds: Int,
   tangle: List<Winding>,
+  folds: Size = 0,
 }
 
 pub const menu: List<Lunch> = [
@@ -65,6 +66,42 @@ pub const menu: List<Lunch> = [
       ccw(:chili), ccw(:chili), cw(:ginger), cw(:indigo), cw(:jade), ccw(:plum), ccw(:jade),
       ccw(:indigo), cw(:plum), ccw(:ginger),
     ],
+  },
+]
+
+// In these the player may fold a table away. No note may say which is best.
+pub const banquets: List<Lunch> = [
+  Lunch {
+    title: "Nested Baskets",
+    note: "Drive up to a table and fold it away. Its windings leave the list, and opposites that meet cancel.",
+    room: rooms.three_tables,
+    drinkers: 6,
+    par_seconds: 15,
+    tangle: [cw(:jade), cw(:chili), cw(:ginger), ccw(:chili), ccw(:jade)],
+    folds: 1,
+  },
+  Lunch {
+    title: "Lotus Wrap",
+    note: "The clock waits for your first push, so there's time to read the list.",
+    room: rooms.four_tables,
+    drinkers: 8,
+    par_seconds: 25,
+    tangle: [
+      cw(:jade), ccw(:plum), cw(:ginger), cw(:chili), cw(:jade), cw(:plum), ccw(:jade), ccw(:chili),
+    ],
+    folds: 1,
+  },
+  Lunch {
+    title: "Wedding Feast",
+    note: "There are two folds today, and it takes the right couple.",
+    room: rooms.five_tables,
+    drinkers: 9,
+    par_seconds: 25,
+    tangle: [
+      cw(:plum), cw(:jade), ccw(:indigo), ccw(:ginger), ccw(:chili), ccw(:indigo), cw(:ginger),
+      cw(:indigo), ccw(:jade), ccw(:plum),
+    ],
+    folds: 2,
   },
 ]
 

@@ -1,0 +1,153 @@
+// Whole banquets, played by the rules alone.
+import vectors { vec2 }
+import ./floor { Point, distance }
+import ./game { Game, ticks_per_second }
+import ./helpers { at, driven, folded, spelled, unwound }
+import ./lunches { Lunch, banquets, menu }
+import ./rooms { Room }
+
+const no_push = vec2(0.0, 0.0)
+
+fn left_alone(take game: Game, ticks: Int) -> Game {
+  for _ in 0..ticks { game.tick(no_push) }
+  game
+}
+
+fn listed(game: Game) -> Text { spelled(game.line.windings.list) }
+
+fn standing(game: Game) -> Text {
+  game.line.tables.map(table => "{table.cloth.title}").join(" ")
+}
+
+// Drives to these places, and fails the test if the list has changed.
+fn crossing_nothing(game: Game, places: [Point]) -> Game {
+  arrived = driven(game, places)
+  expect listed(arrived) == listed(game) and arrived.undoings == game.undoings
+  arrived
+}
+
+test "each banquet starts with its tables, its folds and its windings" {
+  games = banquets.map(lunch => Game(lunch))
+  expect games.map(game => (game.line.tables.size, game.folds_left)) == [(3, 1), (4, 1), (5, 2)]
+  expect games.map(listed) == [
+    "+Jade +Chili +Ginger -Chili -Jade",
+    "+Jade -Plum +Ginger +Chili +Jade +Plum -Jade -Chili",
+    "+Plum +Jade -Indigo -Ginger -Chili -Indigo +Ginger +Indigo -Jade -Plum",
+  ]
+}
+
+test "folding Ginger empties Nested Baskets, and serving waits until the line is straight" {
+  beside = crossing_nothing(Game(banquets[0]), [at(-1100, 5200)])
+  after = folded(beside)
+  expect standing(after) == "Jade Chili" and listed(after) == "" and after.folds_left == 0
+  expect after.line.points == beside.line.points and after.queue == beside.queue
+  expect not after.line.is_straight() and after.phase == :unwinding and after.diners.is_empty()
+
+  won = left_alone(after, 10 * ticks_per_second)
+  expect won.line.is_straight() and won.phase.is_won()
+  seated = left_alone(won, 15 * ticks_per_second)
+  expect seated.diners.map(diner => diner.ticket) == beside.queue.waiting.map(it => it.ticket)
+  for diner in seated.diners {
+    expect seated.line.tables.any(
+      table => (diner.position - table.center.vector()).length() < 2000.0
+    )
+  }
+
+  expect seated.tea == beside.tea
+}
+
+test "once Chili is folded, the cart crosses its place and its stripe, and has no fold for Ginger" {
+  after = folded(crossing_nothing(Game(banquets[0]), [at(-3300, 4300)]))
+  expect listed(after) == "+Jade +Ginger -Jade" and standing(after) == "Jade Ginger"
+  over = crossing_nothing(after, [at(-3700, 3000), at(-5500, 2500), at(-5500, 6000)])
+  expect over.bumps == after.bumps
+  beside = driven(over, [at(-1100, 5200)])
+  expect folded(beside) == beside
+}
+
+test "folding Plum leaves two of Lotus Wrap's windings, or one if Ginger's stripe was crossed" {
+  start = Game(banquets[1])
+  in_front = crossing_nothing(start, [at(-3000, 4000), at(1100, 4700)])
+  expect listed(folded(in_front)) == "+Jade +Ginger"
+  behind = driven(start, [at(-2000, 7000), at(900, 6100)])
+  expect listed(behind) == listed(start) + " -Ginger"
+  expect listed(folded(behind)) == "+Jade"
+}
+
+test "folding Chili and then Indigo wins Wedding Feast" {
+  one = folded(crossing_nothing(Game(banquets[2]), [at(-4200, 3500)]))
+  expect listed(one) == "+Plum +Jade -Indigo -Ginger -Indigo +Ginger +Indigo -Jade -Plum"
+  two = folded(crossing_nothing(one, [at(-1100, 3100)]))
+  expect listed(two) == "" and standing(two) == "Jade Plum Ginger"
+  expect left_alone(two, 10 * ticks_per_second).phase.is_won()
+}
+
+test "folding Ginger and then Chili leaves five of Wedding Feast's windings" {
+  one = folded(crossing_nothing(Game(banquets[2]), [at(-4200, 5500)]))
+  expect listed(one) == "+Plum +Jade -Indigo -Chili -Jade -Plum"
+  two = folded(crossing_nothing(one, [at(-4200, 3500)]))
+  expect listed(two) == "+Plum +Jade -Indigo -Jade -Plum" and two.folds_left == 0
+}
+
+// Nested Baskets with the cart at this place, before any push.
+fn starting_at(start: Point) -> Game {
+  Game(Lunch { ..banquets[0], room: Room { ..rooms.three_tables, start } })
+}
+
+// This is too weak to move the cart, but it starts the clock.
+fn nudged(take game: Game) -> Game {
+  game.tick(vec2(0.01, 0.0))
+  game
+}
+
+test "a table's reach is 1.5 meters" {
+  (start, is_in_reach) = each(
+    (at(-1510, 5200), false),
+    (at(-1490, 5200), true),
+    (at(-1500, 5200), true),
+    (at(-900, 4000), true),
+    (at(-900, 3999), false),
+  )
+  game = nudged(starting_at(start))
+  expect game.line.end() == start
+  expect if is_in_reach { standing(folded(game)) == "Jade Chili" } else { folded(game) == game }
+}
+
+test "nothing folds before the first push, after a win or after closing" {
+  waiting = starting_at(at(-1000, 5200))
+  expect folded(waiting) == waiting and folded(nudged(waiting)) != nudged(waiting)
+
+  var closed = nudged(waiting)
+  while closed.phase == :unwinding {
+    closed.tick((waiting.cart.position - closed.cart.position) / 400.0)
+  }
+
+  won = nudged(Game(Lunch {
+    ..banquets[0],
+    room: Room { ..rooms.three_tables, start: at(-1000, 5200) },
+    tangle: [],
+  }))
+
+  expect (closed.phase, won.phase) == (:closed, :serving)
+  for game in [closed, won] {
+    expect distance(game.line.end(), at(0, 5200)) < 1500.0 and game.folds_left == 1
+    expect folded(game) == game
+  }
+}
+
+test "the six lunches and Chef's Surprise have no folds" (seed: u32) {
+  expect (menu + [lunches.surprise(seed)]).all(lunch => lunch.folds == 0)
+}
+
+test "no two tables are ever in reach at once" {
+  for lunch in banquets {
+    for i, table in lunch.room.tables {
+      expect lunch.room.tables[..i].all(other => distance(table.center, other.center) > 3000.0)
+    }
+  }
+}
+
+test "folding is optional" {
+  won = unwound(Game(each(banquets)))
+  expect won.phase == :serving and won.folds.is_empty()
+}
