@@ -8,7 +8,7 @@ import ./line { Line, is_one_step_on }
 import ./lunches { Lunch }
 import ./queue { Queue }
 import ./tea { TeaRound }
-import ./tightening { follow, tighten }
+import ./tightening { follow, gather, tighten }
 import ./trail { Trail }
 import ./windings { Removal, Winding, accounts_for, without }
 
@@ -229,7 +229,7 @@ fn Game.unwind(edit self, push: Vector) {
     @undoings.push(Undoing { winding, clock: @clock, ticks: @ticks, place: @cart.position })
   }
 
-  tighten(edit @line)
+  if @folds.is_empty() { tighten(edit @line) } else { gather(edit @line) }
   @queue.shuffle(@line.length())
   @phase = if @line.is_straight() {
     :serving

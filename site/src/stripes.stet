@@ -150,7 +150,13 @@ pub proof fn folding_keeps_windings(path: [Point], tables: [Table], cloth: Cloth
   if path.size < 2 { return }
   shorter = path[..path.size - 1]
   folding_keeps_windings(shorter, tables, cloth)
-  step_without(windings_of(shorter, tables), tables, cloth, path[path.size - 2], path[path.size - 1])
+  step_without(
+    windings_of(shorter, tables),
+    tables,
+    cloth,
+    path[path.size - 2],
+    path[path.size - 1],
+  )
 }
 
 pub proof fn straight_has_no_windings(tables: [Table], end: Point) {

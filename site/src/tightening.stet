@@ -1,7 +1,7 @@
 // How the line shuffles tight. This file only proposes small changes, and the Line refuses any that
 // would pass through a table.
 import math { tau }
-import ./floor { Point, Table, Vector, distance, door, is_open }
+import ./floor { Point, Table, Vector, cross, distance, door, is_open }
 import ./line { Line, are_wound_alike, is_one_step_on }
 
 // A wound line has a corner at least this often, so that it can bend smoothly.
@@ -23,15 +23,38 @@ const settled = 90.0
 // A corner that leans on a table takes no step shorter than this, or it would creep round forever.
 const creep = 12.0
 
+// While slack is being gathered, this is the most that a corner moves in one step, and the most
+// that the line shortens. With much less, the longest line wouldn't be straight in ten seconds.
+const gathering_stride = 180.0
+const most_gathered = 500
+
+// A free line that a table still pushes aside is less than this much longer than a straight one.
+const slight_bow = 100.0
+
 // Lets each corner shuffle one step toward its neighbors.
 pub fn tighten(edit line: Line) {
   claim are_wound_alike(line, old line)
 
-  if is_free(line) {
-    straighten(edit line)
-  } else {
-    space_corners(edit line)
-    hug_tables(edit line)
+  if is_free(line) { straighten(edit line) } else { take_in(edit line, F64.infinity()) }
+}
+
+// A fold can let go of a hundred meters at once, which `tighten` would whip across the room, or
+// snag on a table. This takes short steps, and keeps the line's corners until it's nearly straight.
+pub fn gather(edit line: Line) {
+  claim are_wound_alike(line, old line)
+
+  if is_free(line) and F64(line.length()) < distance(door, line.end()) + slight_bow {
+    flatten(edit line)
+    return
+  }
+
+  before = copy line
+  var stride = gathering_stride
+  take_in(edit line, stride)
+  while before.length() - line.length() > most_gathered {
+    line = before
+    stride *= 0.6
+    take_in(edit line, stride)
   }
 }
 
@@ -70,7 +93,33 @@ fn straighten(edit line: Line) {
   }
 }
 
-fn space_corners(edit line: Line) {
+// No corner is moved right onto the chord between its neighbors. If that chord only just cleared a
+// table, the nearest millimeter might not, and the corner would be stuck.
+fn flatten(edit line: Line) {
+  claim are_wound_alike(line, old line)
+
+  var at = 1
+  while at < line.points.size - 1 {
+    (before, corner, after) = (line.points[at - 1], line.points[at], line.points[at + 1])
+    if F64(cross(corner, before, after).abs()) <= settled * distance(before, after) {
+      line.cut_corner(at)
+    } else {
+      line.move_corner(at, toward(corner, between(line, at - 1, at + 1), settled / 2.0))
+    }
+
+    at += 1
+  }
+}
+
+// No corner moves further than `stride`.
+fn take_in(edit line: Line, stride: F64) {
+  claim are_wound_alike(line, old line)
+
+  space_corners(edit line, stride)
+  hug_tables(edit line, stride)
+}
+
+fn space_corners(edit line: Line, stride: F64) {
   claim are_wound_alike(line, old line)
 
   var at = 1
@@ -79,14 +128,15 @@ fn space_corners(edit line: Line) {
     if distance(before, line.points[at]) > longest_stretch {
       line.add_corner(at, Point.nearest(between(line, at - 1, at)))
     } else if at + 1 < line.points.size and distance(before, line.points[at + 1]) < shortest_bend {
-      line.cut_corner(at)
+      jut = between(line, at - 1, at + 1) - line.points[at].vector()
+      if jut.length() <= stride { line.cut_corner(at) }
     }
 
     at += 1
   }
 }
 
-fn hug_tables(edit line: Line) {
+fn hug_tables(edit line: Line, stride: F64) {
   claim are_wound_alike(line, old line)
 
   var radii = List.filled(line.tables.size, first_lap)
@@ -103,8 +153,15 @@ fn hug_tables(edit line: Line) {
 
     corner = Point.nearest(place)
     is_resting = place != middle and distance(corner, line.points[at]) < creep
-    if not is_resting { line.move_corner(at, corner) }
+    if not is_resting { line.move_corner(at, toward(line.points[at], place, stride)) }
   }
+}
+
+fn toward(from: Point, place: Vector, stride: F64) -> Point {
+  way = place - from.vector()
+  Point.nearest(
+    if way.length() <= stride { place } else { from.vector() + way * (stride / way.length()) }
+  )
 }
 
 fn between(line: Line, first: Int, second: Int) -> Vector {

@@ -115,7 +115,11 @@ proof fn step_without(list: [Winding], tables: [Table], cloth: Cloth, a: Point, 
 // So can a new winding and a fold.
 proof fn winding_without(list: [Winding], winding: Winding, cloth: Cloth) {
   claim without(with_winding(list, winding), cloth)
-    == if winding.cloth == cloth { without(list, cloth) } else { with_winding(without(list, cloth), winding) }
+    == if winding.cloth == cloth {
+      without(list, cloth)
+    } else {
+      with_winding(without(list, cloth), winding)
+    }
 
   last = list.last() else return
   if windings.are_opposite(last, winding) {
