@@ -1,22 +1,25 @@
-// A lunch is recorded as its pushes, and replayed by the same rules that played it.
+// A lunch is recorded as its pushes and folds, and replayed by the same rules that played it.
 import ./floor { Vector }
 import ./game { Game }
 
 // The whole game is kept this often, so that seeking never has far to play.
 const snapshot_ticks = 60
 
-pub type Recording { snapshots: List<Game>, pushes: List<Vector> }
-  claim @snapshots.size == (@pushes.size + snapshot_ticks - 1) / snapshot_ticks
+// One tick's push, and how many tables were folded between that tick and the next.
+data Move { push: Vector, folds: Size = 0 }
+
+pub type Recording { snapshots: List<Game>, moves: List<Move> }
+  claim @snapshots.size == (@moves.size + snapshot_ticks - 1) / snapshot_ticks
 
 pub fn Recording.new() -> Recording {
   claim every game: Game {
     if game.phase == :waiting { keeps_up_with(result, game) }
   }
 
-  Recording { snapshots: [], pushes: [] }
+  Recording { snapshots: [], moves: [] }
 }
 
-pub fn Recording.length(self) -> Int { @pushes.size }
+pub fn Recording.length(self) -> Int { @moves.size }
 
 // Plays one tick of the game, and records it if it's on the player's clock.
 pub fn Recording.record_tick(edit self, edit game: Game, push: Vector) {
@@ -33,12 +36,26 @@ pub fn Recording.record_tick(edit self, edit game: Game, push: Vector) {
   }
 
   if game.is_timing(push) {
-    if @pushes.size % snapshot_ticks == 0 { @snapshots.push(game) }
-    @pushes.push(push)
+    if @moves.size % snapshot_ticks == 0 { @snapshots.push(game) }
+    @moves.push(Move { push })
     prove if keeps_up_with(old self, game) { identical(frame(self, game.clock), game) }
   }
 
   game.tick(push)
+}
+
+// Folds the table that's in reach, and records that as part of the latest frame.
+pub fn Recording.record_fold(edit self, edit game: Game) {
+  claim identical(game, folded(old game))
+  claim if keeps_up_with(old self, old game) { keeps_up_with(self, game) }
+
+  // The earlier frames stay as they were, so the table stands in each of them.
+  claim @length() == old @length()
+  claim every clock in 0..@length() { identical(frame(self, clock), frame(old self, clock)) }
+
+  if game.table_to_fold() is none { return }
+  @moves[@moves.size - 1].folds += 1
+  game.fold()
 }
 
 pub fn Recording.replay_tick(self, edit game: Game) {
@@ -49,11 +66,17 @@ pub fn Recording.replay_tick(self, edit game: Game) {
     identical(game, frame(self, clock + 1))
   }
 
-  if @pushes.get(game.clock) is some(push) { game.tick(push) }
+  move = @moves.get(game.clock) else return
+  game.tick(move.push)
+  for done in 0..move.folds {
+    invariant identical(game, after_folds(ticked(old game, move.push), done))
+
+    game.fold()
+  }
 }
 
 pub fn Recording.game_at(self, clock: Int) -> Game {
-  require 0 <= clock <= @pushes.size and not @snapshots.is_empty()
+  require 0 <= clock <= @moves.size and not @snapshots.is_empty()
   claim if is_faithful(self) {
     identical(result, frame(self, clock)) and result.clock == clock
   }
@@ -73,19 +96,29 @@ fn ticked(take game: Game, push: Vector) -> Game {
   game
 }
 
-spec fn played(start: Game, pushes: [Vector], count: Int) -> Game {
-  if count <= 0 or count > pushes.size { return start }
-  ticked(played(start, pushes, count - 1), pushes[count - 1])
+fn folded(take game: Game) -> Game {
+  game.fold()
+  game
+}
+
+spec fn after_folds(game: Game, count: Int) -> Game {
+  if count <= 0 { game } else { folded(after_folds(game, count - 1)) }
+}
+
+spec fn played(start: Game, moves: [Move], count: Int) -> Game {
+  if count <= 0 or count > moves.size { return start }
+  move = moves[count - 1]
+  after_folds(ticked(played(start, moves, count - 1), move.push), move.folds)
 }
 
 // The game at this time on its clock, played afresh from the first push.
 spec fn frame(recording: Recording, clock: Int) -> Game {
   require not recording.snapshots.is_empty()
 
-  played(recording.snapshots[0], recording.pushes, clock)
+  played(recording.snapshots[0], recording.moves, clock)
 }
 
-// Whether each push is one tick of the clock, and each snapshot is the frame that it stands for.
+// Whether each move is one tick of the clock, and each snapshot is the frame that it stands for.
 spec fn is_faithful(recording: Recording) -> Bool {
   if recording.snapshots.is_empty() { return true }
   (every clock in 0..=recording.length() { frame(recording, clock).clock == clock })

@@ -1,6 +1,6 @@
 import vectors { vec2 }
 import ./helpers { retracing_push }
-import ./lunches { menu }
+import ./lunches { banquets, menu }
 
 test "a replay is the game as it was played, at every tick, without the waiting or the serving" {
   var game = Game(menu[0]), recording = Recording()
@@ -15,4 +15,38 @@ test "a replay is the game as it was played, at every tick, without the waiting 
   recording.record_tick(edit game, vec2(1.0, 0.0))
   expect recording.length() == history.size - 1
   for clock, played in history { expect recording.game_at(clock) == played }
+}
+
+test "a replay folds each table when the game did, even beside a snapshot" {
+  set_time_limit(120s)
+  var game = Game(banquets[2]), recording = Recording()
+  var history: List<Game> = [game]
+
+  // A fold that's refused isn't recorded.
+  recording.record_fold(edit game)
+  first_fold = each(179, 180, 181)
+  while not game.phase.is_won() {
+    place = if game.folds.is_empty() { vec2(-4200.0, 3500.0) } else { vec2(-1100.0, 3100.0) }
+    recording.record_tick(
+      edit game,
+      (place - game.cart.position - game.cart.velocity * 0.25) / 400.0,
+    )
+    if game.clock >= first_fold { recording.record_fold(edit game) }
+    history.push(game)
+  }
+
+  expect game.folds.map(fold => fold.table.cloth) == [:chili, :indigo]
+  expect game.folds[0].clock == first_fold and recording.length() == history.size - 1
+  var replayed = recording.game_at(0)
+  for played in history {
+    expect replayed == played
+    recording.replay_tick(edit replayed)
+  }
+
+  for fold in game.folds {
+    for clock in fold.clock - 2..=fold.clock + 2 {
+      sought = recording.game_at(clock)
+      expect sought == history[clock] and sought.line.tables.has(fold.table) == (clock < fold.clock)
+    }
+  }
 }
