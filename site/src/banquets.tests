@@ -3,8 +3,10 @@ import vectors { vec2 }
 import ./floor { Point, distance }
 import ./game { Game, ticks_per_second }
 import ./helpers { at, driven, folded, spelled, unwound }
-import ./lunches { Lunch, banquets, menu }
+import ./lunches { Lunch, banquet_surprise, banquets, menu }
 import ./rooms { Room }
+import ./scores { Score }
+import ./trail { Trail }
 
 const no_push = vec2(0.0, 0.0)
 
@@ -147,7 +149,39 @@ test "no two tables are ever in reach at once" {
   }
 }
 
-test "folding is optional" {
-  won = unwound(Game(each(banquets)))
-  expect won.phase == :serving and won.folds.is_empty()
+test "the best folds beat each banquet's par, with time to spare" {
+  lunch = each(banquets)
+  var game = Game(lunch)
+  game = match lunch.title {
+    "Nested Baskets" => driven(game, [at(-1100, 5200)])
+    "Lotus Wrap" => driven(game, [at(-3000, 4000), at(1100, 4700)])
+    else => driven(folded(driven(game, [at(-4200, 3500)])), [at(-1100, 3100)])
+  }
+
+  won = unwound(folded(game))
+  expect won.phase == :serving and won.clock < (lunch.par_seconds - 5) * ticks_per_second
+}
+
+// A quicker player than `unwound`, who aims this far along the glow and allows for the cart's
+// weight.
+fn following_the_glow(take game: Game, ahead: F64) -> Game {
+  while game.phase is :waiting | :unwinding {
+    aim = Trail(game.line.points.reversed().map(point => point.vector())).pose_at(ahead).position
+    game.tick((aim - game.cart.position - game.cart.velocity * 0.15).normalize_or_zero())
+  }
+
+  game
+}
+
+test "following the glow wins a banquet without a fold, but misses its par" {
+  set_time_limit(120s)
+  lunch = each(banquets + [banquet_surprise(0), banquet_surprise(1), banquet_surprise(2)])
+  start = left_alone(Game(lunch), each(0, 4) * ticks_per_second)
+  for won in [
+    unwound(start),
+    following_the_glow(start, 1100.0),
+    following_the_glow(start, 2200.0),
+  ] {
+    expect won.phase == :serving and not Score.of(won).meets(:quick, lunch)
+  }
 }

@@ -1,7 +1,7 @@
 // The puzzles. Each has a room, a line of tea drinkers, and the windings that it starts with.
 import random
 import ./rooms { Room }
-import ./windings { Winding, Windings, ccw, cw }
+import ./windings { Cloth, Winding, Windings, ccw, cw }
 
 pub data Lunch {
   title: Text,
@@ -76,7 +76,7 @@ pub const banquets: List<Lunch> = [
     note: "Drive up to a table and fold it away. Its windings leave the list, and opposites that meet cancel.",
     room: rooms.three_tables,
     drinkers: 6,
-    par_seconds: 15,
+    par_seconds: 12,
     tangle: [cw(:jade), cw(:chili), cw(:ginger), ccw(:chili), ccw(:jade)],
     folds: 1,
   },
@@ -85,7 +85,7 @@ pub const banquets: List<Lunch> = [
     note: "The clock waits for your first push, so there's time to read the list.",
     room: rooms.four_tables,
     drinkers: 8,
-    par_seconds: 25,
+    par_seconds: 20,
     tangle: [
       cw(:jade), ccw(:plum), cw(:ginger), cw(:chili), cw(:jade), cw(:plum), ccw(:jade), ccw(:chili),
     ],
@@ -96,7 +96,7 @@ pub const banquets: List<Lunch> = [
     note: "There are two folds today, and it takes the right couple.",
     room: rooms.five_tables,
     drinkers: 9,
-    par_seconds: 25,
+    par_seconds: 20,
     tangle: [
       cw(:plum), cw(:jade), ccw(:indigo), ccw(:ginger), ccw(:chili), ccw(:indigo), cw(:ginger),
       cw(:indigo), ccw(:jade), ccw(:plum),
@@ -111,15 +111,9 @@ pub fn surprise(seed: Int) -> Lunch {
   var rng = random.new(seed)
   room = [rooms.three_tables, rooms.four_tables, rooms.five_tables][rng.below(3)]
   count = room.tables.size + rng.between(1, 3)
-  var tangle = Windings()
-  while tangle.list.size < count {
-    cloth = room.tables[rng.below(room.tables.size)].cloth
 
-    // A third lap of one table would be hard to make out.
-    if tangle.list.count(winding => winding.cloth == cloth) == 2 { continue }
-    tangle.add(if rng.chance(0.5) { cw(cloth) } else { ccw(cloth) })
-  }
-
+  // A third lap of one table would be hard to make out.
+  tangle = random_tangle(edit rng, room, count, 2)
   Lunch {
     title: surprise_title,
     note: "The chef ties a fresh tangle each time that you order this.",
@@ -128,6 +122,48 @@ pub fn surprise(seed: Int) -> Lunch {
     par_seconds: 8 * count,
     tangle: tangle.list,
   }
+}
+
+pub const banquet_surprise_title = "Banquet Surprise"
+
+pub fn banquet_surprise(seed: Int) -> Lunch {
+  var rng = random.new(seed)
+  room = [rooms.four_tables, rooms.five_tables][rng.below(2)]
+  count = rng.between(7, 10)
+  loop {
+    tangle = random_tangle(edit rng, room, count, 3)
+    left = room.tables.map(table => left_by_fold(copy tangle, table.cloth)).sorted()
+
+    // One fold stands out, and lets most of the tangle fall apart.
+    if left[0] + 2 <= left[1] and left[0] * 2 < count {
+      return Lunch {
+        title: banquet_surprise_title,
+        note: "The chef ties a fresh tangle each time, and one table holds most of it together.",
+        room,
+        drinkers: rng.between(6, 11),
+        par_seconds: 14 + 4 * left[0],
+        tangle: tangle.list,
+        folds: 1,
+      }
+    }
+  }
+}
+
+fn left_by_fold(take tangle: Windings, cloth: Cloth) -> Int {
+  _ = tangle.fold_away(cloth)
+  tangle.list.size
+}
+
+// No table has more than `most_laps` of the windings.
+fn random_tangle(edit rng: random.Rng, room: Room, count: Int, most_laps: Int) -> Windings {
+  var tangle = Windings()
+  while tangle.list.size < count {
+    cloth = room.tables[rng.below(room.tables.size)].cloth
+    if tangle.list.count(winding => winding.cloth == cloth) == most_laps { continue }
+    tangle.add(if rng.chance(0.5) { cw(cloth) } else { ccw(cloth) })
+  }
+
+  tangle
 }
 
 pub fn lunch_after(title: Str) -> Lunch? {

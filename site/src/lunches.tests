@@ -1,5 +1,5 @@
 import ./game { Game }
-import ./helpers { unwound }
+import ./helpers { spelled, unwound }
 import ./tightening { tighten }
 
 test "each lunch's line starts with just the windings on the menu, and ends at the cart" {
@@ -23,6 +23,47 @@ test "a surprise can be unwound by driving" {
   lunch = surprise(each(0..20))
   game = Game(lunch)
   expect game.line.windings.list == lunch.tangle and unwound(game).phase == :serving
+}
+
+// How many windings a fold leaves. This works on the list's text, so it owes nothing to the game.
+fn slowly_left_by_fold(tangle: [Winding], cloth: Cloth) -> Int {
+  var text = spelled(tangle.filter(winding => winding.cloth != cloth)).replace(" ", "")
+  for _ in tangle {
+    for name in Cloth.all.map(other => "{other.title}") {
+      text = text.replace("+{name}-{name}", "").replace("-{name}+{name}", "")
+    }
+  }
+
+  text.bytes.count(letter => letter is '+' | '-')
+}
+
+test "each of 200 Banquet Surprises has one fold that's plainly the best" {
+  set_time_limit(120s)
+  var shapes = Set<(Int, Int)>()
+  for seed in 0..200 {
+    lunch = banquet_surprise(seed)
+    (tables, tangle) = (lunch.room.tables, lunch.tangle)
+    expect tables.size is 4 | 5 and 7 <= tangle.size <= 10 and lunch.folds == 1
+    for i in 1..tangle.size {
+      expect tangle[i].cloth != tangle[i - 1].cloth or tangle[i].turn == tangle[i - 1].turn
+    }
+
+    left = tables.map(table => slowly_left_by_fold(tangle, table.cloth))
+    best = left.min() else panic("there are no tables")
+    expect left.count(other => other < best + 2) == 1 and best * 2 < tangle.size
+    shapes.add((tables.size, tangle.size))
+  }
+
+  expect shapes.size == 8
+}
+
+test "a Banquet Surprise's line starts with its windings" {
+  set_time_limit(120s)
+  lunch = banquet_surprise(each(0..40))
+  line = lunch.room.tangle(lunch.tangle)
+
+  // With its 20 spare meters, that's no longer than the one that gathering.tests times.
+  expect line.windings.list == lunch.tangle and line.length() < 150_000
 }
 
 expect lunch_after("Figure Eight") == menu[1]
