@@ -2,6 +2,7 @@ import icons { Icon }
 import widgets/tooltips
 import ./commands
 import ./controls
+import ./fold_bar { FoldBar }
 import ./help { Help }
 import ./menu_board { MenuBoard }
 import ./play
@@ -65,6 +66,7 @@ view Masthead() {
 
 view Caption() {
   <div class="caption">
+    if play.lunch.folds > 0 { <FoldBar/> }
     <p role="status">
       {if replay.is_open { commentary(replay.shown) } else { advice(play.current) }}
     </p>

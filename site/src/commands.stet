@@ -4,9 +4,10 @@ import ./controls
 import ./play
 import ./replay
 
-pub type Action = pause | start_over | help
+pub type Action = fold | pause | start_over | help
 
 pub const all: List<Command<Action>> = [
+  Command { id: Action.fold, label: "Fold a table, in a banquet", keys: "f" },
   Command { id: Action.pause, label: "Pause or resume", keys: "p" },
   Command { id: Action.start_over, label: "Start this lunch over", keys: "r" },
   // On a Colemak keyboard R is where S would be, so it steers.
@@ -42,6 +43,7 @@ pub fn press(event: KeyEvent) {
     play.resume()
   } else if @listener.press(event, all) is some(chosen) {
     match chosen {
+      :fold => play.fold()
       :pause => if replay.is_open { replay.toggle() } else { play.toggle_pause() }
       :start_over => play.start_over()
       :help => open_help()

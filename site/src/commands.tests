@@ -29,9 +29,14 @@ test "Backspace starts over from a replay too, even on its slider" with test_tab
 test "the help lists each shortcut" with test_tabs {
   tab = open_muted()
   tab.press("?")
-  expect tab.texts(css(".shortcuts dt"))
-    == ["Pause or resume", "Start this lunch over", "Start over, on any keyboard", "Show this help"]
-  expect tab.texts(css(".shortcuts dd")) == ["P", "R", "Backspace", "?"]
+  expect tab.texts(css(".shortcuts dt")) == [
+    "Fold a table, in a banquet",
+    "Pause or resume",
+    "Start this lunch over",
+    "Start over, on any keyboard",
+    "Show this help",
+  ]
+  expect tab.texts(css(".shortcuts dd")) == ["F", "P", "R", "Backspace", "?"]
 }
 
 // What each keyboard types at the places of W, A, S and D. Those keys steer, whatever is on them.

@@ -1,5 +1,6 @@
 nav { display: grid; gap: 2px }
-h2 { margin: 0 0.6rem 0.2rem; font: italic 1.1rem var(--font-heading); color: var(--gold) }
+h2, h3 { margin: 0 0.6rem 0.2rem; font: italic 1.1rem var(--font-heading); color: var(--gold) }
+h3 { margin-top: 0.5rem }
 
 button { display: flex; align-items: center; gap: 0.5rem; padding: 0.4rem 0.6rem; border-radius: 8px; text-align: start }
 button:hover { background: #ffffff12 }

@@ -1,6 +1,6 @@
 // The lunches to choose from, with the stars that each has earned.
 import icons { Icon }
-import ./lunches { Lunch, menu, surprise_title }
+import ./lunches { Lunch, banquet_surprise_title, banquets, menu, surprise_title }
 import ./play
 import ./wording { clock_text }
 
@@ -8,15 +8,18 @@ pub view MenuBoard() {
   <nav aria-label="Menu">
     <h2>"Menu"</h2>
     for lunch in menu key lunch.title { <Dish lunch={lunch}/> }
-    <button
-      class="plain"
-      aria-current={play.lunch.title == surprise_title}
-      on.click={play.start_surprise()}
-    >
-      <span class="title">{surprise_title}</span>
-      <Icon name={icons.dices}/>
-    </button>
+    <Surprise title={surprise_title} on.order={play.start_surprise()}/>
+    <h3>"Banquets"</h3>
+    for lunch in banquets key lunch.title { <Dish lunch={lunch}/> }
+    <Surprise title={banquet_surprise_title} on.order={play.start_banquet_surprise()}/>
   </nav>
+}
+
+view Surprise(title: Str, on.order) {
+  <button class="plain" aria-current={play.lunch.title == title} on.click={on.order()}>
+    <span class="title">{title}</span>
+    <Icon name={icons.dices}/>
+  </button>
 }
 
 view Dish(lunch: Lunch) {

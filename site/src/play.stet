@@ -17,7 +17,11 @@ pub var is_paused = false
 pub live saved = storage.slot("scores", Scores {})
 pub live can_steer = @current.phase is :waiting | :unwinding
 
-// The recording's proofs hold as long as every tick of this game, and no other, goes through it.
+// A replay needs a win, and the help pauses, so nothing can be folded during either.
+pub live table_to_fold = if @is_paused { none } else { @current.table_to_fold() }
+
+// The recording's proofs hold as long as every tick and fold of this game, and no other, goes
+// through it.
 tested claim @recording.length() == @current.clock
 
 pub fn start(take chosen: Lunch) {
@@ -36,6 +40,8 @@ pub fn start_over() { start(@lunch) }
 
 pub fn start_surprise() { start(lunches.surprise(Random.below(1_000_000_000))) }
 
+pub fn start_banquet_surprise() { start(lunches.banquet_surprise(Random.below(1_000_000_000))) }
+
 pub fn start_next() {
   if lunches.lunch_after(@lunch.title) is some(next) { start(next) } else { start_surprise() }
 }
@@ -49,6 +55,13 @@ pub fn resume() { @is_paused = false }
 
 pub fn toggle_pause() {
   if @is_paused { resume() } else { pause() }
+}
+
+pub fn fold() {
+  if @table_to_fold is none { return }
+  before = Tally.of(@current)
+  @recording.record_fold(edit @current)
+  sound.announce(before, Tally.of(@current))
 }
 
 task run_game {

@@ -67,6 +67,45 @@ pub fn point_at(tab: BrowserTab, place: Vector) {
   tab.point_at(role(:img, "The dining room"), place.x, place.y)
 }
 
+pub fn open_lunch(title: Str) -> BrowserTab {
+  tab = open_muted()
+  tab.set_frame_rate(10)
+  tab.click(css("nav .title", text: title))
+  wait(200ms)
+  tab
+}
+
+// Holds the pointer on a place in an upright room, until the cart has all but stopped there.
+pub fn drive_to(tab: BrowserTab, x: F64, y: F64) {
+  point_at(tab, vec2(x, y))
+  tab.pointer_down()
+  wait_for_cart(tab, vec2(x, y))
+  tab.pointer_up()
+}
+
+// The cart may have to wait for the tea line to go by.
+pub fn wait_for_cart(tab: BrowserTab, place: Vector) {
+  for _ in 0..20 {
+    before = cart_position(tab)
+    wait(500ms)
+    if [before, cart_position(tab)].all(seen => (seen - place).length() < 300.0) { return }
+  }
+
+  panic("the cart isn't there after ten seconds")
+}
+
+// The list above the room, such as "+Jade -Plum", where + is clockwise.
+pub fn listed(tab: BrowserTab) -> Text { spelled_tags(tab, ".rail li:not(.going)") }
+
+// This reads the tag in each of some items that are side by side.
+pub fn spelled_tags(tab: BrowserTab, items: Str) -> Text {
+  labels = List.filled_by(
+    tab.count(css(items)),
+    i => tab.name_of(css(":nth-child({i + 1} of {items}) .tag")),
+  )
+  labels.join(" ").replace("counterclockwise round ", "-").replace("clockwise round ", "+")
+}
+
 pub fn corners_of(tab: BrowserTab, target: Str) -> List<Vector> {
   path = tab.attribute(target, "d") else panic("that isn't a path")
   path.split('L').list().map(read_pair)

@@ -4,7 +4,7 @@ import ../game { Game, Undoing, in_seconds }
 import ../tea { TeaRound }
 import ./carts { DumplingCart, TeaCart }
 import ./people { Customer, HappyDiner, TeaDrinker }
-import ./scenery { DiningTable, Floor, Stripe, Walls }
+import ./scenery { DiningTable, Floor, FoldedMark, ReachMark, Stripe, Walls }
 import ./strands { strands_of }
 import ./svg { moved, path_through }
 
@@ -17,6 +17,8 @@ pub view Scene(shown: Game) {
     }
   </g>
   <Walls/>
+  for fold in shown.folds key fold.table.cloth { <FoldedMark table={fold.table}/> }
+  if shown.table_to_fold() is some(table) { <ReachMark table={table}/> }
   for table in shown.line.tables { <DiningTable table={table}/> }
   <LunchLine shown={shown}/>
   for diner in shown.diners {

@@ -21,3 +21,6 @@
 .hem { fill: none; stroke: #fff; opacity: 0.5; stroke-width: 16; stroke-dasharray: 50 40 }
 .dish { fill: #f0dcb4; stroke: #fffaf0; stroke-width: 40 }
 .table text { fill: #fff; font: 700 250px var(--font-heading); text-anchor: middle }
+
+.in-reach { fill: var(--cloth); fill-opacity: 0.25; stroke: var(--cloth); stroke-width: 70 }
+.folded { fill: var(--cloth); fill-opacity: 0.08; stroke: var(--cloth); stroke-opacity: 0.4; stroke-width: 30; stroke-dasharray: 90 86 }

@@ -1,6 +1,7 @@
 // The parts of the restaurant that stand still.
 import ../cart { angle_of }
 import ../floor { Table, depth, half_width, table_radius }
+import ../game { reach }
 import ../windings { Turn }
 import ./svg { moved, turned }
 
@@ -71,4 +72,21 @@ pub view DiningTable(table: Table) {
       <text y="85">{table.cloth.title}</text>
     </g>
   </g>
+}
+
+// This rings the table that a fold would take, as far out as the cart can be.
+pub view ReachMark(table: Table) {
+  <circle
+    class="in-reach cloth-{table.cloth.name}"
+    transform={moved(table.center.vector())}
+    r={reach}
+  />
+}
+
+pub view FoldedMark(table: Table) {
+  <circle
+    class="folded cloth-{table.cloth.name}"
+    transform={moved(table.center.vector())}
+    r={table_radius}
+  />
 }
