@@ -167,5 +167,6 @@ fn random_tangle(edit rng: random.Rng, room: Room, count: Int, most_laps: Int) -
 }
 
 pub fn lunch_after(title: Str) -> Lunch? {
-  menu.get((try menu.find_where(lunch => lunch.title == title)) + 1)
+  courses = menu + banquets
+  courses.get((try courses.find_where(lunch => lunch.title == title)) + 1)
 }

@@ -67,7 +67,11 @@ test "a Banquet Surprise's line starts with its windings" {
 }
 
 expect lunch_after("Figure Eight") == menu[1]
-expect lunch_after("Long Life Noodle") is none and lunch_after(surprise_title) is none
+
+expect ["Long Life Noodle", "Nested Baskets", "Lotus Wrap"].map(title => lunch_after(title)?.title)
+  == [some("Nested Baskets"), some("Lotus Wrap"), some("Wedding Feast")]
+
+expect ["Wedding Feast", surprise_title, banquet_surprise_title].all(it => lunch_after(it) is none)
 
 test "a line that's left alone comes to rest" {
   var line = Game(menu[each(0..6)]).line

@@ -1,5 +1,5 @@
 import test_tabs { css, open_tab, wait }
-import ./player { figures, hold, open_muted, unwind }
+import ./player { figures, hold, listed, open_lunch, open_muted, unwind, win_wedding_feast }
 
 with test_tabs
 
@@ -57,4 +57,40 @@ test "the lunch after a surprise is another surprise" {
   tab.click("Next lunch")
   expect tab.texts(css(".receipt h2")) == ["Chef's Surprise"] and figures(tab)[1] == "0:00.0"
   expect tab.attribute(css(".ribbon"), "d") != first
+}
+
+test "a banquet's time and stars outlast a reload, beside those from before there were banquets" {
+  set_time_limit(120s)
+  tab = open_lunch("Wedding Feast")
+  tab.store(:local, "scores", `{"best":{"Figure Eight":{"ticks":466,"bumps":1}}}`)
+  win_wedding_feast(tab)
+  (time, stars) = (figures(tab)[1], tab.count(css(".met")))
+  expect tab.texts(css(".met")).has("Earned: Take under 20 seconds")
+  tab.reload()
+  expect tab.texts(css("nav button:has(small)")) == ["Figure Eight 0:07.7", "Wedding Feast {time}"]
+  expect tab.count(css("nav button:first-of-type .earned")) == 2
+  expect tab.count(css("nav .earned")) == 2 + stars
+}
+
+test "Wedding Feast leads to Banquet Surprise" {
+  set_time_limit(120s)
+  tab = open_lunch("Wedding Feast")
+  expect tab.is_visible("2 folds left")
+  win_wedding_feast(tab)
+  tab.click("Next lunch")
+  expect tab.texts(css(`.receipt h2, nav [aria-current="true"]`))
+    == ["Banquet Surprise", "Banquet Surprise"]
+  expect tab.is_visible("1 fold left")
+}
+
+test "a Banquet Surprise saves no score, and leads to another" {
+  set_time_limit(240s)
+  tab = open_lunch("Banquet Surprise")
+  first = listed(tab)
+  tab.click("Start over")
+  expect listed(tab) == first
+  unwind(tab)
+  tab.click("Next lunch")
+  expect tab.texts(css(".receipt h2")) == ["Banquet Surprise"] and listed(tab) != first
+  expect tab.stored(:local, "scores") is none
 }

@@ -43,7 +43,13 @@ pub fn start_surprise() { start(lunches.surprise(Random.below(1_000_000_000))) }
 pub fn start_banquet_surprise() { start(lunches.banquet_surprise(Random.below(1_000_000_000))) }
 
 pub fn start_next() {
-  if lunches.lunch_after(@lunch.title) is some(next) { start(next) } else { start_surprise() }
+  if lunches.lunch_after(@lunch.title) is some(next) {
+    start(next)
+  } else if @lunch.folds > 0 {
+    start_banquet_surprise()
+  } else {
+    start_surprise()
+  }
 }
 
 pub fn pause() {
@@ -84,6 +90,7 @@ fn tick() {
 }
 
 fn save_score() {
+  if @lunch.title == lunches.banquet_surprise_title { return }
   (title, score) = (@lunch.title, Score.of(@current))
   @saved.change(it => it.record(title, score))
 }

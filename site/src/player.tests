@@ -1,5 +1,5 @@
 // The eyes and hands that page tests play with.
-import test_tabs { BoundingBox, BrowserTab, css, open_tab, role, wait }
+import test_tabs { BoundingBox, BrowserTab, becomes_true, css, open_tab, role, wait }
 import vectors { vec2 }
 import ./floor { Vector }
 import ./helpers { distances_along, way_outside }
@@ -92,6 +92,15 @@ pub fn wait_for_cart(tab: BrowserTab, place: Vector) {
   }
 
   panic("the cart isn't there after ten seconds")
+}
+
+// Wins Wedding Feast, in an upright room, by folding Chili and then Indigo.
+pub fn win_wedding_feast(tab: BrowserTab) {
+  drive_to(tab, -4200.0, 3500.0)
+  tab.press("f")
+  drive_to(tab, -1100.0, 3100.0)
+  tab.press("f")
+  expect becomes_true(10s, () => tab.is_visible("Watch the replay"))
 }
 
 // The list above the room, such as "+Jade -Plum", where + is clockwise.
