@@ -104,3 +104,13 @@ test "Figure Eight has no fold button, and F does nothing beside Chili" {
   expect standing(tab) == ["Jade", "Chili"] and listed(tab) == "+Jade -Chili"
   expect tab.count(css(".fold-bar, .in-reach")) == 0
 }
+
+test "the first banquet and the help explain folding" {
+  tab = open_lunch("Nested Baskets")
+  expect tab.has_text(css(".note"), "fold it away with F or the button")
+  expect tab.is_visible(
+    "Push the red cart up to a table, and you can fold it away with its windings."
+  )
+  tab.press("?")
+  expect tab.has_text(css("dialog"), "In a banquet you may fold a table away.")
+}

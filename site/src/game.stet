@@ -28,6 +28,9 @@ const bump_ticks = 45
 // A table can be folded when the cart's center is this close to its own.
 pub const reach = 1500
 
+// What a fold took off is shown for this long.
+pub const fold_seconds = 2.4
+
 const serving_ticks = 6
 const full_braking_speed = 1000.0
 
@@ -101,6 +104,13 @@ pub fn Game.fresh_undoing(self) -> (Undoing, F64)? {
   latest = try @undoings.last()
   age = in_seconds(@ticks - latest.ticks)
   if age < 1.0 { (latest, age) } else { none }
+}
+
+// The same for the latest fold, which has more to show.
+pub fn Game.fresh_fold(self) -> (Fold, F64)? {
+  latest = try @folds.last()
+  age = in_seconds(@ticks - latest.ticks)
+  if age < fold_seconds { (latest, age) } else { none }
 }
 
 pub fn Game.is_stretched(self) -> Bool { @line.length() >= @longest_line }

@@ -29,6 +29,11 @@ pub view Help(on.close) {
       "The tea cart follows the dotted track, and stops for nobody. Your customers can slip "
       "through its line, but your cart can't. If you get lost, follow the yellow glow."
     </p>
+    <p>
+      "In a banquet you may fold a table away. Drive close until it's ringed, and press F or the "
+      "Fold button. All of its windings leave the list, and opposites that are now neighbors "
+      "cancel. Folds are few, so read the list before you choose."
+    </p>
     <shortcuts.Sheet commands={commands.all}/>
     <footer><button class="primary" on.click={on.close()}>"Back to lunch"</button></footer>
   </dialog.Dialog>

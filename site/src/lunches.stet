@@ -73,7 +73,7 @@ pub const menu: List<Lunch> = [
 pub const banquets: List<Lunch> = [
   Lunch {
     title: "Nested Baskets",
-    note: "Drive up to a table and fold it away. Its windings leave the list, and opposites that meet cancel.",
+    note: "Drive up to a table, and fold it away with F or the button. Its windings leave the list, and opposites that meet cancel.",
     room: rooms.three_tables,
     drinkers: 6,
     par_seconds: 12,

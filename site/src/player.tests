@@ -110,7 +110,8 @@ pub fn listed(tab: BrowserTab) -> Text { spelled_tags(tab, ".rail li:not(.going)
 pub fn spelled_tags(tab: BrowserTab, items: Str) -> Text {
   labels = List.filled_by(
     tab.count(css(items)),
-    i => tab.name_of(css(":nth-child({i + 1} of {items}) .tag")),
+    i => tab.attribute(css(":nth-child({i + 1} of {items}) .tag"), "aria-label")
+      else panic("that isn't a tag"),
   )
   labels.join(" ").replace("counterclockwise round ", "-").replace("clockwise round ", "+")
 }

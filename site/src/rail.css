@@ -15,7 +15,8 @@ ol, .slack {
 
 .slack { flex: 1; overflow: hidden }
 .canceling { display: flex }
-.canceling .name { text-decoration: line-through }
+.canceling .name, .going .name { text-decoration: line-through }
+.going .tag { opacity: 0.55; overflow: hidden }
 
 /* If they run out of room, the tags nearest the door slide under each other. */
 li { display: flex; min-width: 0; margin: 0 }
@@ -42,7 +43,7 @@ li:nth-last-child(-n + 2) { flex: none }
   container: tag / inline-size;
   justify-content: center;
   gap: 0;
-  width: calc(clamp(var(--short), var(--spare) * 100000, var(--full)) - 2px);
+  width: calc((clamp(var(--short), var(--spare) * 100000, var(--full)) - 2px) * var(--size, 1));
   margin: 0 1px;
   padding: 0;
   border-radius: min(1rem, 3cqw);

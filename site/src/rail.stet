@@ -1,22 +1,32 @@
 // The list of windings, pinned up like order tickets, from the door to the cart.
 import icons { Icon }
-import ./game { Game }
-import ./windings { Winding }
+import ./game { Game, fold_seconds }
+import ./windings { Removal, Winding }
 import ./wording { winding_text }
 
+// A winding that a fold has just taken off keeps its place while it shrinks, from 1 to nothing.
+data Slot { winding: Winding, going: F64? = none }
+
 pub view Rail(shown: Game) {
-  live listed = shown.line.windings.list
+  live slots = slots_of(shown)
   live undoing = shown.fresh_undoing()
 
   // A pair that's canceling needs its room too.
-  live row = @listed + (@undoing.map(((latest, _)) => with_opposite(latest.winding)) else [])
+  live row = @slots.map(slot => slot.winding)
+    + (@undoing.map(((latest, _)) => with_opposite(latest.winding)) else [])
 
   <div class="rail">
     <span class="rail-end"><Icon name={icons.door_open}/><span>"Door"</span></span>
     <div class="track" class.over-three={@row.size > 3}>
       <ol aria-label="Windings, from the door to the cart">
-        for i, winding in @listed key (i, winding) {
-          <li><FittedTag row={@row} at={i}/></li>
+        for i, slot in @slots key (i, slot.winding) {
+          if slot.going is some(size) {
+            <li class="going" aria-hidden="true" style.--size="{size}">
+              <FittedTag row={@row} at={i}/>
+            </li>
+          } else {
+            <li><FittedTag row={@row} at={i}/></li>
+          }
         }
       </ol>
       <span class="slack">
@@ -25,6 +35,35 @@ pub view Rail(shown: Game) {
     </div>
     <span class="rail-end"><Icon name={icons.soup}/><span>"Cart"</span></span>
   </div>
+}
+
+fn slots_of(shown: Game) -> List<Slot> {
+  listed = shown.line.windings.list
+  var slots = listed.map(winding => Slot { winding })
+  (fold, age) = shown.fresh_fold() else return slots
+  for at, winding in reverse fold.removal.before {
+    if size_while_going(fold.removal, at, age) is some(size) {
+      // The cart may have undone some of those that were kept.
+      place = min(fold.removal.kept.count(kept => kept < at), listed.size)
+      slots.insert(place, Slot { winding, going: size })
+    }
+  }
+
+  slots
+}
+
+// The table's own windings go first, and then each pair in turn. This is none for a winding that
+// was kept, or has gone.
+fn size_while_going(removal: Removal, at: Int, age: F64) -> F64? {
+  turn = if removal.folded.has(at) {
+    0
+  } else {
+    1 + try removal.pairs.find_where(((first, second)) => at == first or at == second)
+  }
+
+  turns_gone = age / fold_seconds * F64(max(1 + removal.pairs.size, 3))
+  size = 2.0 * (F64(turn + 1) - turns_gone)
+  if size > 0.0 { min(size, 1.0) } else { none }
 }
 
 fn with_opposite(winding: Winding) -> List<Winding> {

@@ -1,6 +1,8 @@
-import test_tabs { BrowserTab, css, open_tab }
+import test_tabs { BrowserTab, css, open_tab, wait }
 import ./lunches { menu }
-import ./player { hold, is_inside, open_muted, unwind_watching }
+import ./player {
+  drive_to, figures, hold, is_inside, listed, open_lunch, open_muted, spelled_tags, unwind_watching,
+}
 
 with test_tabs
 
@@ -51,6 +53,37 @@ test "a winding that has just come undone is shown beside its opposite" {
     [],
     ["clockwise round Jade", "counterclockwise round Jade"],
   ]
+}
+
+test "what a fold takes off is shown going from where it stood, the table's own windings first" {
+  set_time_limit(120s)
+  tab = open_lunch("Lotus Wrap")
+  drive_to(tab, -3000.0, 4000.0)
+  drive_to(tab, 1100.0, 4700.0)
+  tab.press("f")
+  expect listed(tab) == "+Jade +Ginger" and figures(tab)[0] == "2"
+  expect tab.is_visible("Plum is folded away, and 6 windings went.")
+  expect tab.texts(css(".notice.cloth-plum")) == ["6 gone!"]
+
+  var shown = List<Text>(), widths = List<F64>()
+  for _ in 0..25 {
+    row = spelled_tags(tab, ".rail li")
+    if shown.last() != row { shown.push(row) }
+    widths.push(tab.bounding_box(css(".rail ol")).width)
+    wait(100ms)
+  }
+
+  expect shown == [
+    "+Jade -Plum +Ginger +Chili +Jade +Plum -Jade -Chili",
+    "+Jade +Ginger +Chili +Jade -Jade -Chili",
+    "+Jade +Ginger +Chili -Chili",
+    "+Jade +Ginger",
+  ]
+
+  // They shrink, and don't just vanish.
+  expect widths == widths.sorted().reversed() and Set.of(widths.map(it => it.to_fixed(0))).size > 8
+  expect tab.count(css(".notice")) == 0
+  expect tab.is_visible("Go counterclockwise round Ginger, across its stripe and no other.")
 }
 
 test "the help's examples show the windings that it says they do" {

@@ -46,8 +46,19 @@ pub view Stage() {
           <Tug from={play.current.cart.position} to={grip.place}/>
         }
       </g>
+      if replay.shown.fresh_fold() is some((fold, age)) {
+        <Notice
+          words="{fold.removal.count()} gone!"
+          cloth={fold.table.cloth}
+          place={screen.from_room(fold.table.center.vector())}
+          age={age}
+          corner={@corner}
+          size={@size}
+        />
+      }
       if replay.shown.fresh_undoing() is some((undoing, age)) {
         <Notice
+          words="Undone!"
           cloth={undoing.winding.cloth}
           place={screen.from_room(undoing.place)}
           age={age}

@@ -1,5 +1,5 @@
 // What the page says about a game.
-import ./game { Game, ticks_per_second }
+import ./game { Fold, Game, ticks_per_second }
 import ./tightening { is_free }
 import ./windings { Winding }
 
@@ -13,8 +13,14 @@ expect clock_text(0) == "0:00.0" and clock_text(3599) == "0:59.9" and clock_text
 
 pub fn winding_text(winding: Winding) -> Text { "{winding.turn.name} round {winding.cloth.title}" }
 
+fn fold_text(fold: Fold) -> Text {
+  "{fold.table.cloth.title} is folded away, and {fold.removal.count().with_noun("winding", "windings")} went."
+}
+
 pub fn advice(game: Game) -> Text {
   match game.phase {
+    :waiting if game.folds_left > 0 =>
+      "Push the red cart up to a table, and you can fold it away with its windings."
     :waiting => "Hold the arrow keys, or press and hold on the floor, to push the red cart."
     :unwinding => next_move(game)
     :serving => "The line runs straight. Dumplings for everyone!"
@@ -24,6 +30,7 @@ pub fn advice(game: Game) -> Text {
 }
 
 fn next_move(game: Game) -> Text {
+  if game.fresh_fold() is some((fold, _)) { return fold_text(fold) }
   if is_free(game.line) { return "Nothing's in the way. The line is pulling straight…" }
   last = game.line.windings.list.last()
     else return "No windings left! Move to where the door can see the cart."

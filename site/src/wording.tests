@@ -1,6 +1,6 @@
 import vectors { vec2 }
-import ./helpers { retracing_push }
-import ./lunches { menu }
+import ./helpers { at, driven, folded, retracing_push }
+import ./lunches { banquets, menu }
 
 test "the advice leads through a lunch, one step at a time" {
   var game = Game(menu[0]), said = List<Text>()
@@ -33,4 +33,20 @@ test "the advice says how to start, when the line is at full stretch, and when l
   while game.phase == :unwinding { game.tick(vec2(0.0, 0.0)) }
   expect advice(game)
     == "Ten minutes have gone, and so has lunchtime. Start over for a fresh batch."
+}
+
+test "the advice says how many windings a fold took, even if that's one or none" {
+  expect advice(folded(driven(Game(banquets[2]), [at(-4200, 3500)])))
+    == "Chili is folded away, and 1 winding went."
+  spare = lunches.Lunch { ..banquets[0], tangle: [windings.cw(:jade)] }
+  expect advice(folded(driven(Game(spare), [at(-1100, 5200)])))
+    == "Ginger is folded away, and 0 windings went."
+}
+
+test "a banquet's note and first advice name no table" {
+  for lunch in banquets + [lunches.banquet_surprise(0)] {
+    said = lunch.note + advice(Game(lunch))
+    expect said.contains("fold it away")
+      and not windings.Cloth.all.any(it => said.contains(it.title))
+  }
 }

@@ -1,4 +1,4 @@
-// The word that marks an undoing. It has a solid plate, so it can be read whatever it lands on.
+// The words that mark an undoing or a fold. They have a solid plate, so they can be read anywhere.
 import vectors { vec2 }
 import ../floor { Vector }
 import ../windings { Cloth }
@@ -16,9 +16,9 @@ fn plate_center(place: Vector, age: F64, corner: Vector, size: Vector) -> Vector
   )
 }
 
-pub view Notice(cloth: Cloth, place: Vector, age: F64, corner: Vector, size: Vector) {
+pub view Notice(words: Str, cloth: Cloth, place: Vector, age: F64, corner: Vector, size: Vector) {
   <g class="notice cloth-{cloth.name}" transform={moved(plate_center(place, age, corner, size))}>
     <rect x={-plate.x / 2.0} y={-plate.y / 2.0} width={plate.x} height={plate.y} rx="200"/>
-    <text y="165" textLength="1750" lengthAdjust="spacingAndGlyphs">"Undone!"</text>
+    <text y="165" textLength="1750" lengthAdjust="spacingAndGlyphs">{words}</text>
   </g>
 }
