@@ -3,7 +3,8 @@ import ./frames { Ticker }
 import ./game { Game }
 import ./play
 
-// The replay hurries along, and slows down for this many ticks on each side of an undoing.
+// The replay hurries along, and slows down for this many ticks on each side of an undoing or a
+// fold.
 const slow_ticks = 36
 const slow_speed = 0.6
 const fast_speed = 2.5
@@ -44,6 +45,7 @@ pub fn close() {
 fn speed() -> F64 {
   now = @clock
   is_near = play.current.undoings.any(undoing => (undoing.clock - now).abs() <= slow_ticks)
+    or play.current.folds.any(fold => (fold.clock - now).abs() <= slow_ticks)
   if is_near { slow_speed } else { fast_speed }
 }
 

@@ -2,8 +2,8 @@ import test_tabs { BrowserTab, becomes_true, css, wait }
 import vectors { vec2 }
 import ./floor { Vector }
 import ./player {
-  cart_position, customers_in_turn, drawn_line, drive_figure_eight, figures, hold, open_muted,
-  position_of, unwind, unwind_watching,
+  cart_position, customers_in_turn, drawn_line, drive_figure_eight, drive_to, figures, hold,
+  open_lunch, open_muted, position_of, spelled_tags, unwind, unwind_watching,
 }
 
 with test_tabs
@@ -268,4 +268,63 @@ test "however the replay is moving, it stands still from when the help opens unt
   tab.click("Play the replay")
   wait(300ms)
   expect still.0 < replay_clock(tab) <= still.0 + 45
+}
+
+// Folds Ginger in Nested Baskets, and opens the replay. It returns the time that the fold was made.
+fn replay_a_fold() -> (BrowserTab, Text) {
+  tab = open_lunch("Nested Baskets")
+  drive_to(tab, -1100.0, 5200.0)
+  tab.press("f")
+  time = figures(tab)[1]
+  expect says_soon(tab, "Watch the replay")
+  tab.click("Watch the replay")
+  (tab, time)
+}
+
+// Finds the tick on which Ginger goes, within the tenth of a second that's listed.
+fn tick_of_fold(tab: BrowserTab, time: Str) -> Int {
+  for tick in tenths(time) * 6..tenths(time) * 6 + 6 {
+    tab.type("Replay time", "{tick}")
+    if tab.count(css(".table")) == 2 { return tick }
+  }
+
+  panic("nothing was folded then")
+}
+
+test "the replay lists all that a fold took off, and stands the table up when it's scrubbed back" {
+  set_time_limit(120s)
+  (tab, time) = replay_a_fold()
+  expect spelled_tags(tab, ".replay li") == "+Ginger +Chili -Chili +Jade -Jade"
+  expect tab.texts(css(".replay small")) == List.filled(5, time)
+  expect tab.texts(css(".replay li:has(em)")) == ["Ginger {time} folded away"]
+
+  tick = tick_of_fold(tab, time)
+  for _ in 0..2 {
+    // The cart is in reach here, with a fold left, but this is only a replay.
+    tab.type("Replay time", "{tick - 1}")
+    tab.press("f")
+    expect tab.texts(css(".table")) == ["Jade", "Ginger", "Chili"] and tab.is_visible("1 fold left")
+    expect player.listed(tab) == "+Jade +Chili +Ginger -Chili -Jade"
+    expect tab.count(css(".done, .folded, .going, .fold-bar button")) == 0
+
+    tab.type("Replay time", "{tick + 30}")
+    expect tab.texts(css(".table")) == ["Jade", "Chili"] and tab.is_visible("0 folds left")
+    expect player.listed(tab) == "" and tab.count(css(".done")) == 5
+    expect tab.is_visible("Ginger is folded away, and 5 windings went. 0 windings to go.")
+  }
+}
+
+test "the replay slows within 0.6 seconds of a fold" {
+  set_time_limit(120s)
+  (tab, time) = replay_a_fold()
+  tick = tick_of_fold(tab, time)
+  tab.type("Replay time", "0")
+  tab.click("Play the replay")
+  expect becomes_true(1s, () => replay_clock(tab) > 0)
+  while replay_clock(tab) < tick + 100 {
+    before = replay_clock(tab)
+    wait(100ms)
+    step = replay_clock(tab) - before
+    expect if (tick - before).abs() <= 36 { step is 3 | 4 } else { step == 15 }
+  }
 }

@@ -15,6 +15,10 @@ ol {
 
 li { margin: 0; opacity: 0.6 }
 li.done { opacity: 1 }
+
+/* This also puts each of a fold's pairs on a row of its own. */
+li.folded-away { grid-column: 1 / -1 }
+
 li button { display: flex; align-items: center; justify-content: start; gap: 0.35rem; width: 100%; padding: 0.25rem; border-radius: 1.25rem }
 li button:hover { background: #ffffff18 }
 small { padding-right: 0.3rem; color: inherit; font-variant-numeric: tabular-nums }

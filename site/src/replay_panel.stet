@@ -1,6 +1,7 @@
 // The replay's controls, and its list of the moments when a winding came undone.
 import icons { Icon }
 import ./commands
+import ./losses { losses_of }
 import ./play
 import ./rail { Tag }
 import ./replay
@@ -12,6 +13,8 @@ fn scrub_to(clock: Int) {
 }
 
 pub view ReplayPanel() {
+  live losses = losses_of(play.current)
+
   <section class="replay" aria-label="Replay">
     <header>
       <h2>"How it came undone"</h2>
@@ -39,11 +42,12 @@ pub view ReplayPanel() {
       />
     </div>
     <ol>
-      for i, undoing in play.current.undoings key i {
-        <li class.done={undoing.clock <= replay.clock}>
-          <button class="plain" on.click={replay.show_undoing(undoing.clock)}>
-            <Tag winding={undoing.winding}/>
-            <small>{clock_text(undoing.clock)}</small>
+      for i, loss in @losses key i {
+        <li class.done={loss.clock <= replay.clock} class.folded-away={loss.is_folded_away}>
+          <button class="plain" on.click={replay.show_undoing(loss.clock)}>
+            <Tag winding={loss.winding}/>
+            <small>{clock_text(loss.clock)}</small>
+            if loss.is_folded_away { <em>"folded away"</em> }
           </button>
         </li>
       }

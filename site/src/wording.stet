@@ -42,6 +42,10 @@ fn next_move(game: Game) -> Text {
 pub fn commentary(game: Game) -> Text {
   if game.phase.is_won() { return "And the line runs straight." }
   left = game.line.windings.list.size.with_noun("winding", "windings")
+  if game.folds.last() is some(fold) and game.undoings.all(undoing => undoing.clock <= fold.clock) {
+    return "{fold_text(fold)} {left} to go."
+  }
+
   latest = game.undoings.last() else return "The line has {left}."
   "The winding {winding_text(latest.winding)} met its opposite. {left} to go."
 }

@@ -50,3 +50,13 @@ test "a banquet's note and first advice name no table" {
       and not windings.Cloth.all.any(it => said.contains(it.title))
   }
 }
+
+test "the replay's commentary tells of a fold, until a winding comes undone" {
+  var game = folded(driven(Game(banquets[1]), [at(-3000, 4000), at(1100, 4700)]))
+  while game.undoings.is_empty() {
+    expect commentary(game) == "Plum is folded away, and 6 windings went. 2 windings to go."
+    game.tick(retracing_push(game))
+  }
+
+  expect commentary(game) == "The winding clockwise round Ginger met its opposite. 1 winding to go."
+}
