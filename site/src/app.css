@@ -47,7 +47,9 @@ aside { grid-area: aside; display: flex; flex-direction: column; gap: 1rem; marg
   h1 small { font-size: 0.8rem; line-height: 1.2 }
   .caption p { font-size: 1.05rem }
   aside { margin-top: 0.5rem }
-  aside > :global(.replay) { order: -1 }
+
+  /* Its play button takes the focus, which would scroll the masthead away if it were any lower. */
+  aside > :global(.replay) { order: -1; gap: 0; margin-top: -0.5rem }
 }
 
 /* On a phone that's on its side, the room takes the whole height, and the rest scrolls beside it. */

@@ -1,7 +1,13 @@
 // A banquet's folds, and the button that makes one.
 import icons { Icon }
+import ./controls
 import ./play
 import ./replay
+
+// A browser sends no click for a second finger, while the first one is holding the floor.
+fn fold_if_steering() {
+  if controls.grip is not none { play.fold() }
+}
 
 pub view FoldBar() {
   <div class="fold-bar">
@@ -10,7 +16,7 @@ pub view FoldBar() {
     // These are two buttons, since a browser may send no keys through a focused one that's
     // disabled.
     if play.table_to_fold is some(table) {
-      <button class="primary" on.click={play.fold()}>
+      <button class="primary" on.click={play.fold()} on.pointerdown={fold_if_steering()}>
         <Icon name={icons.fold_horizontal}/>"Fold {table.cloth.title}"
       </button>
     } else if play.can_steer {

@@ -1,6 +1,10 @@
-import test_tabs { BoundingBox, BrowserTab, css, open_blank_tab, open_tab, role, wait }
+import test_tabs {
+  BoundingBox, BrowserTab, css, open_blank_tab, open_tab, role, wait, becomes_true,
+}
 import vectors { vec2 }
-import ./player { cart_position, drive_figure_eight, figures, hold, is_inside, open_muted }
+import ./player {
+  cart_position, drive_figure_eight, figures, hold, is_inside, listed, open_muted, wait_for_cart,
+}
 
 with test_tabs
 
@@ -89,4 +93,57 @@ test "on a phone held either way, it's all in view after a win and all through t
 
   expect tab.is_visible("And the line runs straight.") and figures(tab) == ["0", "0:10.2", "0"]
   expect_in_view(tab, phone)
+}
+
+// Opens Nested Baskets by touch, and holds a finger on Ginger's left until the cart is there.
+fn touch_beside_ginger(phone: Phone) -> BrowserTab {
+  tab = open_blank_tab()
+  tab.add_touch_screen()
+  tab.resize(phone.width, phone.height)
+  tab.visit("/")
+  tab.set_frame_rate(10)
+  tab.tap(css("nav .title", text: "Nested Baskets"))
+  expect_in_view(tab, phone)
+  place = vec2(-1050.0, 5200.0)
+  finger = if phone.width < phone.height { vec2(place.y, -place.x) } else { place }
+  tab.finger_down(role(:img, "The dining room"), finger.x, finger.y)
+  wait_for_cart(tab, place)
+  tab
+}
+
+test "on a phone held either way, the fold button is in view, and a tap on it pushes nothing" {
+  set_time_limit(120s)
+  phone = each(phones)
+  tab = touch_beside_ginger(phone)
+  tab.finger_up()
+  wait(1s)
+  expect tab.texts(css(".caption .fold-bar > *")) == ["1 fold left", "Fold Ginger"]
+  expect tab.bounding_box("Fold Ginger").height >= 44.0
+  expect_in_view(tab, phone)
+
+  (place, room) = (cart_position(tab), tab.bounding_box(css(".stage")))
+  tab.finger_down("Fold Ginger", 20.0, 20.0)
+  wait(200ms)
+  tab.finger_up()
+  wait(300ms)
+  expect tab.texts(css(".table")) == ["Jade", "Chili"] and listed(tab) == ""
+  expect cart_position(tab) == place and tab.bounding_box(css(".stage")) == room
+  expect_in_view(tab, phone)
+  expect not tab.bounding_box(css(".notice")).overlaps(tab.bounding_box(css(".steamer")))
+
+  expect becomes_true(10s, () => tab.is_visible("Watch the replay"))
+  expect_in_view(tab, phone)
+  tab.tap("Watch the replay")
+  for _ in 0..3 {
+    wait(1500ms)
+    expect_in_view(tab, phone)
+  }
+}
+
+test "a second finger can fold while the first one steers" {
+  set_time_limit(120s)
+  tab = touch_beside_ginger(phones[0])
+  tab.finger_down("Fold Ginger", 20.0, 20.0, finger: 2)
+  tab.finger_up(finger: 2)
+  expect tab.texts(css(".table")) == ["Jade", "Chili"] and tab.count(css(".tug")) == 1
 }

@@ -46,11 +46,12 @@ pub view Stage() {
           <Tug from={play.current.cart.position} to={grip.place}/>
         }
       </g>
+      // This one follows the cart, since it lasts too long to be left where it could hide it.
       if replay.shown.fresh_fold() is some((fold, age)) {
         <Notice
           words="{fold.removal.count()} gone!"
           cloth={fold.table.cloth}
-          place={screen.from_room(fold.table.center.vector())}
+          place={screen.from_room(replay.shown.cart.position)}
           age={age}
           corner={@corner}
           size={@size}
