@@ -3,8 +3,10 @@ import vectors { vec2 }
 import ./floor { Table }
 import ./lunches { menu }
 import ./photos { Photo, Rgb, Screenshots, photograph }
-import ./player { drawn_line }
+import ./player { drawn_line, drive_to }
 import ./trail { Trail }
+import ./rooms
+import ./cart
 
 with test_tabs, Screenshots = process("../tools/read_screenshots.mjs")
 
@@ -101,4 +103,24 @@ test "the five tables differ in color, and each tag in the list has its table's"
     table = colors.get(lunch.tangle[i].cloth) else panic("there's no such table")
     expect photo.at(tag.x + tag.width / 2.0, tag.y + 3.0).distance(table) < 10.0
   }
+}
+
+test "a table in reach is ringed in its own color, and leaves a faint mark when it's folded" {
+  set_time_limit(120s)
+  tab = open_lunch("Nested Baskets")
+  ginger = rooms.three_tables.tables[1]
+  (center, on_ring) = (ginger.center.vector(), ginger.center.vector() + vec2(1200.0, 900.0))
+  far = photograph(tab, "far")
+  (cloth, tiles) = (cloth_color(far, ginger), far.on_floor(on_ring))
+  drive_to(tab, -1100.0, 5200.0)
+  expect photograph(tab, "near").on_floor(on_ring).distance(cloth) < 10.0
+  expect tiles.distance(cloth) > 60.0
+
+  // The line has gone from there by now, and the diners haven't set out.
+  tab.press("f")
+  wait(2500ms)
+  gone = photograph(tab, "gone")
+  edge = List.filled_by(40, i => gone.on_floor(center + cart.direction(F64(i) / 20.0) * 560.0))
+  expect edge.map(seen => share_of(cloth, tiles, seen)).max() is some(share) and 0.2 < share < 0.6
+  expect gone.on_floor(on_ring).distance(tiles) < 10.0
 }

@@ -1,7 +1,7 @@
 import random
 import ./cart { direction }
 import ./helpers { at, distances_along, retracing_push, unwound, way_outside }
-import ./lunches { menu }
+import ./lunches { banquets, menu }
 import ./rooms { Room }
 
 const no_push = vec2(0.0, 0.0)
@@ -91,6 +91,26 @@ test "wild driving never parts the cart from its line, or puts it on a table" {
       expect game.line.tables.all(table => floor.distance(table.center, game.line.end()) > 978.0)
     }
   }
+}
+
+test "wild driving and folding leave a banquet that can still be won" {
+  set_time_limit(120s)
+  seed = each(0..12)
+  lunch = if seed < 9 { banquets[seed % 3] } else { lunches.banquet_surprise(seed) }
+  var game = Game(lunch), rng = random.new(seed)
+  for leg in 0..400 {
+    // It can take a while to wander within reach of a table.
+    if leg >= 40 and not game.folds.is_empty() { break }
+    push = direction(rng.float() * 6.3)
+    for _ in 0..40 {
+      game.tick(push)
+      if rng.chance(0.02) { game.fold() }
+      expect game.line.tables.all(table => floor.distance(table.center, game.line.end()) > 978.0)
+      expect game.line.tables.size + game.folds.size == lunch.room.tables.size
+    }
+  }
+
+  expect 1 <= game.folds.size <= lunch.folds and unwound(game).phase.is_won()
 }
 
 test "the restaurant closes after ten minutes" {
@@ -201,7 +221,20 @@ fn won_beside_a_table(room: Room, seed: Int) -> Game {
 test "wherever the cart wins, a full house ends up at the tables, each with room to stand" {
   set_time_limit(120s)
   room = each(rooms.two_tables, rooms.three_tables, rooms.four_tables, rooms.five_tables)
-  var game = won_beside_a_table(room, each(0..8))
+  expect_full_house_seated(won_beside_a_table(room, each(0..8)), room.tables)
+}
+
+test "so it does at the tables that are left, whichever ones have been folded" {
+  set_time_limit(120s)
+  lunch = each(banquets)
+  (tables, first) = (lunch.room.tables, each(0..5))
+  gone = List.filled_by(lunch.folds, i => tables[(first + 2 * i) % tables.size])
+  var game = won_beside_a_table(lunch.room, first)
+  for table in gone { _ = game.line.fold_away(table.cloth) }
+  expect_full_house_seated(game, tables.filter(table => not gone.has(table)))
+}
+
+fn expect_full_house_seated(take game: Game, standing: [Table]) {
   game.queue = Queue(most_customers, 0)
   done = pushed(game, no_push, 25 * ticks_per_second)
   expect done.diners.size == most_customers
@@ -212,7 +245,7 @@ test "wherever the cart wins, a full house ends up at the tables, each with room
     expect (place - done.cart.position).length() > cart.radius + 205.0
     expect place.x.abs() < 6500.0 - 205.0 and 205.0 < place.y < 8000.0 - 205.0
     expect places[..i].all(other => (place - other).length() > 300.0)
-    to_table = room.tables.map(table => (place - table.center.vector()).length()).min()
+    to_table = standing.map(table => (place - table.center.vector()).length()).min()
     expect to_table is some(gap) and 560.0 + 205.0 < gap < 2300.0
   }
 }

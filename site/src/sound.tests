@@ -1,5 +1,5 @@
 import test_tabs { css, open_tab, role, wait }
-import ./player { figures, hold, open_muted, unwind }
+import ./player { drive_to, figures, hold, open_lunch, open_muted, unwind }
 
 data FakeSpeaker { allows_sound: Bool = true }
 
@@ -48,6 +48,16 @@ test "a new winding has a falling note" {
   tab.click(css("nav .title", text: "Second Helping"))
   hold(tab, "right", 2s)
   expect figures(tab)[0] == "5" and heard().filter(sound => sound != "thud") == ["falling"]
+}
+
+test "a fold that takes windings off chimes once" {
+  set_time_limit(120s)
+  tab = open_lunch("Nested Baskets")
+  drive_to(tab, -1100.0, 5200.0)
+  tab.click(role(:button, "Unmute"))
+  tab.press("f")
+  wait(300ms)
+  expect heard() == ["rising"]
 }
 
 test "a muted game is silent until it's unmuted" {
