@@ -225,6 +225,7 @@ spec fn notes_what_came_undone(later: Game, earlier: Game) -> Bool {
 
 fn Game.unwind(edit self, push: Vector) {
   require @phase is :waiting | :unwinding
+  claim notes_what_came_undone(self, old self)
 
   var rolled = copy @cart
   if @drive(edit rolled, push) > bump_speed and not @is_shaken() {
