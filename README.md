@@ -32,11 +32,13 @@ tried only in Chromium.
   everything else stands beside the room. At 390x800 and 844x390 the room, the list, the time, the
   bumps and the caption are in view together, in a lunch and in its replay.
 - The tea cart never stops. Your customers slip through its line, but your cart bounces off it.
-- There are six lunches and a random one. Stars are for finishing, for beating a time and for not
-  bumping anything. The six keep your best time and their stars, which may come from different tries.
+- There are six lunches and a random one, and then the banquets. Stars are for finishing, for beating
+  a time and for not bumping anything. The six keep your best time and their stars, which may come
+  from different tries.
 - The line holds the cart back once it has grown by 20 meters, and a lunch ends after ten minutes.
   When the line is too short for its customers, the last of them wait in the street.
-- The replay runs at 2.5 times the game's speed, and at 0.6 times within 0.6 seconds of an undoing.
+- The replay runs at 2.5 times the game's speed, and at 0.6 times within 0.6 seconds of an undoing or
+  a fold.
 - The help pauses a lunch or a replay, and either stays paused when the help closes. A replay never
   moves while the help is open, and afterwards P or its play button carries on from where it was.
   Leaving the window pauses either one too.
@@ -46,21 +48,26 @@ tried only in Chromium.
 ## Banquets
 
 Nested Baskets and Lotus Wrap allow one fold, and Wedding Feast allows two. They keep times and stars
-as the six do, and their pars can be beaten with the best folds, but not by only following the glow.
-The six and Chef's Surprise have no folds.
+as the six do. Their pars of 12, 20 and 20 seconds can be beaten with the best folds, but not by only
+following the glow. The six and Chef's Surprise have no folds.
 
 - A table is in reach when the cart's center is within 1.5 meters of its own. With a fold left it's
-  marked, and F or the button beside the caption folds it. Where F steers, use the button.
+  ringed, and F or the button beside the caption folds it. Where F steers, use the button. A second
+  finger can press that while the first one steers. A fold takes no time on the clock.
 - Nothing folds out of reach, with no folds left, before the first push, while paused, behind the
   help, in a replay, after a win or after closing. Such a press is forgotten, and uses nothing up.
 - The table and its stripe go, and leave a faint mark that the cart and the line can cross. The tea
   cart keeps its route, and diners sit only at standing tables. Starting over stands them all up.
 - Every winding round that table leaves the list. Opposites that are now neighbors then cancel, the
-  pair nearest the door first. They're shown going, and the page says how many went.
+  pair nearest the door first. For 2.4 seconds the list shows them struck out and shrinking in that
+  order, and the caption and a plate above the cart say how many went. A table with no windings can
+  be folded too, and that uses up the fold.
 - The line shuffles tight from where it lay. Once nothing holds it and the cart is still, it's straight
   within ten seconds, and serving waits for that.
 - Banquet Surprise has four or five tables, seven to ten windings, one fold and no saved score. One
-  table's fold leaves at least two windings fewer than any other's. Nothing says which that is.
+  table's fold leaves at least two windings fewer than any other's, and under half of them. Nothing
+  says which that is. No table has over three windings, and the par is 14 seconds, plus 4 for each
+  winding that the best fold leaves.
 - "Next lunch" leads from Long Life Noodle through the three banquets to Banquet Surprise, which it
   then repeats.
 - In the replay a table folds when it did in play, and the replay slows there as at an undoing. Its
@@ -85,12 +92,23 @@ A step counts as a crossing just when it passes behind the table, as seen from t
 (stripes.stet). That a room's tables are listed in order, each with its own cloth, is checked as a
 lunch starts. That each lunch starts with the windings that it's meant to have is only tested.
 
+**A fold takes off just its table's windings, and the opposites that this makes neighbors.** It's
+proved that every winding round that table goes, that any others go as opposite pairs with nothing
+left between them, that the rest keep their order, and that no pair that could cancel is left
+(windings.stet). The list is then what you'd get by walking the line afresh round the standing tables
+(stripes.stet, line.stet). The game folds just when it's being unwound, with a fold left and a table
+within 1.5 meters of the cart, to the nearest millimeter. That takes one table in reach and one fold,
+and moves neither the line, the carts nor the customers. Otherwise it changes nothing (game.stet).
+That the pair nearest the door cancels first is only tested, against a slow model. So is refusing a
+fold while paused, behind the help or in a replay, and which lunches have folds.
+
 **Tightening never pulls the line through a table.** It's proved that every part of the line, and not
-just its corners, is always clear of every table (floor.stet, line.stet). It can't hop over one
+just its corners, is always clear of every standing table (floor.stet, line.stet). It can't hop over one
 either: tightening leaves both ends and the list of windings unchanged, and that list is always what
 you'd get by walking the line afresh from the door (stripes.stet, line.stet, tightening.stet). The
 line always ends at the cart, to the nearest millimeter (game.stet). That the line does get tight is
-only tested.
+only tested. So is its pace after a fold: that it moves under 40 cm in a tick, and that even 170 meters
+of it are straight within ten seconds.
 
 **Customers keep their places.** It's proved that those who wait are in ticket order by their distance
 along the line, that they're served in that order, one every tenth of a second, and that none is
@@ -107,9 +125,10 @@ straight to begin with would wait for the first push, but no lunch starts that w
 **A replay shows each winding coming undone.** It's proved that the replay's list gains just the
 windings that each tick took off the line, with that tick's time, and that the cart had just crossed
 each one's stripe the other way (windings.stet, stripes.stet, game.stet). It's also proved that
-seeking or playing to any tick after the first push gives the very game that was played then, so
-long as every tick went through the recording (recording.stet). That the page does send them all
-through it is only tested, and so are the replay's speeds and controls.
+seeking or playing to any tick after the first push gives the very game that was played then, with
+its folds, so long as every tick and fold went through the recording (recording.stet). That the page
+does send them all through it is only tested, and so are the replay's speeds and controls, and how a
+fold's windings are listed among the others.
 
 It's also proved that recording a score keeps the better time and the fewer bumps, and changes no
 other lunch's (scores.stet). It's proved that no note is rung while the game is muted, or while the
@@ -118,15 +137,17 @@ model of a page.
 
 The rest is only tested:
 - How both carts move and collide, what counts as a bump, and the line's 20 meters.
-- That the six lunches and twenty random ones can be finished by driving, and that each star on the
-  menu can be earned.
-- That served customers get to a table, and end up clear of the cart and of each other.
+- That the six lunches and twenty random ones can be finished by driving, and that each of the six's
+  stars can be earned.
+- That the banquets can be finished with or without folding, that the best folds beat their pars and
+  three ways of following the glow don't, and the rules of 200 Banquet Surprises.
+- That served customers get to a standing table, and end up clear of the cart and of each other.
 - The page's controls, figures, advice and saved stars, and which sound plays when.
 - Where the line, the glow, the stripes, the tables, the carts and the people are drawn, and which way
   the arrows, the casters and the windings' icons point.
 - From the pixels of screenshots: that the five tables differ in color, that each stripe and each tag
-  has its table's, that the arrows and the glow can be seen, that nothing covers "Undone!", and which
-  strand is on top at the few crossings where nobody stands.
+  has its table's, that the arrows, the glow, the ring and a folded table's mark can be seen, that
+  nothing covers "Undone!", and which strand is on top at the few crossings where nobody stands.
 - What's in view on a phone, and which names the list shortens.
 - That a replay stands still behind the help, and that the same pushes give the same times and bumps
   as they always have.
@@ -141,10 +162,10 @@ It's all in site/src, apart from site/tools/read_screenshots.mjs, which reads pi
 | | |
 |-|-|
 | The line | windings, floor, stripes, line, tightening and queue, with the longer proofs in lemmas/ |
-| The rest of the rules | cart, tea, diners, trail, rooms, lunches, game, recording, scores and frames |
+| The rest of the rules | cart, tea, diners, trail, rooms, lunches, game, recording, losses, scores and frames |
 | The page's state | play, replay, controls, commands, screen, sound and speaker |
-| The views | app, stage, rail, receipt, menu_board, replay_panel, help, wording and drawing/ |
+| The views | app, stage, rail, fold_bar, receipt, menu_board, replay_panel, help, wording and drawing/ |
 
 The page uses Stet's look, icons, dialog, shortcuts and tooltips. The menu isn't widgets/tabs, whose
-arrow keys would change the lunch while you steer. An undone winding isn't announced by
+arrow keys would change the lunch while you steer. An undoing or a fold isn't announced by
 widgets/toasts, since the notice has to slow down and scrub with the replay.

@@ -121,6 +121,7 @@ proof fn winding_without(list: [Winding], winding: Winding, cloth: Cloth) {
       with_winding(without(list, cloth), winding)
     }
 
+  // If the new winding cancels the last one before the fold, it does so after the fold too.
   last = list.last() else return
   if windings.are_opposite(last, winding) {
     windings.opposites_cancel(without(list[..list.size - 1], cloth), last, winding)
