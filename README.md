@@ -137,8 +137,8 @@ model of a page.
 
 The rest is only tested:
 - How both carts move and collide, what counts as a bump, and the line's 20 meters.
-- That the six lunches and twenty random ones can be finished by driving, and that each of the six's
-  stars can be earned.
+- That the six lunches and twenty random ones can be finished by driving, and that each star on the
+  menu can be earned.
 - That the banquets can be finished with or without folding, that the best folds beat their pars and
   three ways of following the glow don't, and the rules of 200 Banquet Surprises.
 - That served customers get to a standing table, and end up clear of the cart and of each other.

@@ -1,5 +1,5 @@
 import ./helpers { retracing_push, unwound }
-import ./lunches { menu }
+import ./lunches { banquets, menu }
 
 test "stars add up over several tries, and a time has to be under par" {
   var scores = Scores {}
@@ -18,6 +18,18 @@ test "every star can be earned, by hurrying or by creeping" {
   var game = Game(lunch)
   expect Score.of(unwound(game)).meets(:quick, lunch)
 
+  while game.phase is :waiting | :unwinding {
+    game.tick((retracing_push(game) * 800.0 - game.cart.velocity) / 300.0)
+  }
+
+  expect game.phase.is_won() and Score.of(game).meets(:careful, lunch)
+}
+
+// banquets.tests has the star for hurrying, which takes a fold.
+test "a banquet's star for not bumping can be earned by creeping" {
+  set_time_limit(120s)
+  lunch = each(banquets)
+  var game = Game(lunch)
   while game.phase is :waiting | :unwinding {
     game.tick((retracing_push(game) * 800.0 - game.cart.velocity) / 300.0)
   }

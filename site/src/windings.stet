@@ -119,6 +119,9 @@ pub spec fn accounts_for(removal: Removal, cloth: Cloth, left: [Winding]) -> Boo
   folded == range_list(0, before.size).filter(at => before[at].cloth == cloth)
     and left.size == kept.size
     and left.size + folded.size + 2 * pairs.size == before.size
+    and (every at in 0..before.size {
+      folded.has(at) or kept.has(at) or any pair in pairs { pair.0 == at or pair.1 == at }
+    })
     and (every i, at in kept {
       0 <= at < before.size and left[i] == before[at] and left[i].cloth != cloth
     })
