@@ -42,6 +42,7 @@ tried only in Chromium.
 - The help pauses a lunch or a replay, and either stays paused when the help closes. A replay never
   moves while the help is open, and afterwards P or its play button carries on from where it was.
   Leaving the window pauses either one too.
+- At 1366x768 the whole menu is in view, whichever lunch is being played.
 - There's no sound until a key has been pressed, or a click or touch has been made, since browsers
   don't allow it. A touch counts only when the finger lifts.
 
@@ -63,7 +64,7 @@ following the glow. The six and Chef's Surprise have no folds.
   order, and the caption and a plate above the cart say how many went. A table with no windings can
   be folded too, and that uses up the fold.
 - The line shuffles tight from where it lay. Once nothing holds it and the cart is still, it's straight
-  within ten seconds, and serving waits for that.
+  within ten seconds, and serving waits for that, unless you press "Serve now".
 - Banquet Surprise has four or five tables, seven to ten windings, one fold and no saved score. One
   table's fold leaves at least two windings fewer than any other's, and under half of them. Nothing
   says which that is. No table has over three windings, and the par is 14 seconds, plus 4 for each
@@ -73,6 +74,19 @@ following the glow. The six and Chef's Surprise have no folds.
 - In the replay a table folds when it did in play, and the replay slows there as at an undoing. Its
   list has every winding that the fold took off, with the fold's time: first the table's own, as
   folded away, and then both of each pair, in the order that they canceled.
+
+## Serving now
+
+- Once a table has been folded and no windings are left, N or the "Serve now" button skips the
+  shuffle. All the slack is taken in at once, and serving starts. The lunch's time is what the clock
+  showed, and counts for stars and best times like any other. The replay ends there too.
+- The door has to be able to see the cart. With the cart behind a table, the list can be empty while
+  a straight line would go through that table. So the button waits until the cart has moved out.
+- The button is there only when a press would work. N does nothing with a winding in the list, before
+  a fold, while paused, behind the help, in a replay, after a win or after closing, and such a press
+  is forgotten.
+- A fold that's still left needn't be used first. A second finger can press the button while the
+  first one steers, and at 390x800 and 844x390 it's in view with the room.
 
 ## Limits
 
