@@ -136,7 +136,7 @@ test "a line that's free pulls straight within a second" {
   var game = Game(menu[each(0..6)]), free_ticks = 0
   while not game.phase.is_won() {
     game.tick(retracing_push(game))
-    if tightening.is_free(game.line) { free_ticks += 1 }
+    if game.line.is_free() { free_ticks += 1 }
   }
 
   expect free_ticks <= ticks_per_second

@@ -7,7 +7,7 @@ import ./game { Game, ticks_per_second }
 import ./helpers { at, distances_along, driven, folded, way_outside }
 import ./line { Line }
 import ./lunches { banquets }
-import ./tightening { gather, is_free }
+import ./tightening { gather }
 import ./windings { Windings, ccw, cw }
 
 fn distance_to(path: [Point], point: Point) -> F64 {
@@ -84,7 +84,7 @@ fn doubled_back(seed: Int, depth: Int) -> Line {
 test "a line that a fold has freed is straight within ten seconds" {
   set_time_limit(120s)
   line = doubled_back(each(0..9), each(0, 1, 2, 4))
-  expect is_free(line) and is_straight_in_ten_seconds(line)
+  expect line.is_free() and is_straight_in_ten_seconds(line)
 }
 
 test "so is one that's longer than any banquet's can grow" {
@@ -99,5 +99,5 @@ test "so is one that will only just clear a table" {
   _ = line.fold_away(:ginger)
   var cart = at(0, 4000 + 125 * each(0..24))
   while is_open(line.tables, door, at(cart.x + 1, cart.y)) { cart.x += 1 }
-  expect line.lead_to(cart) and is_free(line) and is_straight_in_ten_seconds(line)
+  expect line.lead_to(cart) and line.is_free() and is_straight_in_ten_seconds(line)
 }

@@ -41,6 +41,9 @@ pub fn Line.is_straight(self) -> Bool {
   @points.size == 2
 }
 
+// Whether nothing but slack keeps the line from running straight.
+pub fn Line.is_free(self) -> Bool { @windings.list.is_empty() and is_open(@tables, door, @end()) }
+
 // Draws the cart's end on to `point`, unless a table is in the way. Nothing else changes the
 // windings, apart from a fold.
 pub fn Line.lead_to(edit self, point: Point) -> Bool {
@@ -110,6 +113,16 @@ pub fn Line.move_corner(edit self, at: Int, corner: Point) {
   proof stripes.cutting_keeps_windings(@points, @tables, at)
   @points[at] = corner
   proof stripes.cutting_keeps_windings(@points, @tables, at)
+}
+
+// Takes in all the slack at once, unless a winding or a table is in the way.
+pub fn Line.pull_straight(edit self) {
+  claim are_wound_alike(self, old self)
+  claim if old @is_free() { @is_straight() } else { identical(self, old self) }
+
+  if not @is_free() { return }
+  proof stripes.straight_has_no_windings(@tables, @end())
+  @points = [door, @end()]
 }
 
 fn can_bend(tables: [Table], a: Point, corner: Point, b: Point) -> Bool {

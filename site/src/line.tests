@@ -46,3 +46,20 @@ test "a fold leaves the line where it lay, and opens the floor where the table s
   expect line.lead_to(at(0, 4000)) and line.lead_to(at(0, 7000)) and line.lead_to(at(-6000, 7000))
   expect line.windings.list == [cw(:jade)] and not line.lead_to(at(4000, 3250))
 }
+
+test "slack is pulled straight at once, even from round the back of a table" {
+  var line = line_along([at(6000, 4000), at(0, 7000), at(6000, 4500), at(4000, 500), at(0, 4000)])
+  line.pull_straight()
+  expect line.points == [door, at(0, 4000)]
+}
+
+test "a line isn't pulled straight while it's wound, or while a table hides its end from the door" {
+  (wound, hidden) =
+    (line_along([at(6000, 4000), at(0, 7000)]), line_along([at(0, 5000), at(2500, 6000)]))
+  expect hidden.windings.list.is_empty() and is_open(wound.tables, door, wound.end())
+  for held in [wound, hidden] {
+    var line = copy held
+    line.pull_straight()
+    expect line == held
+  }
+}

@@ -35,7 +35,7 @@ const slight_bow = 100.0
 pub fn tighten(edit line: Line) {
   claim are_wound_alike(line, old line)
 
-  if is_free(line) { straighten(edit line) } else { take_in(edit line, F64.infinity()) }
+  if line.is_free() { straighten(edit line) } else { take_in(edit line, F64.infinity()) }
 }
 
 // A fold can let go of a hundred meters at once, which `tighten` would whip across the room, or
@@ -43,7 +43,7 @@ pub fn tighten(edit line: Line) {
 pub fn gather(edit line: Line) {
   claim are_wound_alike(line, old line)
 
-  if is_free(line) and F64(line.length()) < distance(door, line.end()) + slight_bow {
+  if line.is_free() and F64(line.length()) < distance(door, line.end()) + slight_bow {
     flatten(edit line)
     return
   }
@@ -70,11 +70,6 @@ pub fn follow(edit line: Line, cart: Point) -> Bool {
   if not line.lead_to(cart) { return false }
   if line.points.size > 2 { line.cut_corner(line.points.size - 2) }
   true
-}
-
-// Whether nothing but slack keeps the line from running straight.
-pub fn is_free(line: Line) -> Bool {
-  line.windings.list.is_empty() and is_open(line.tables, door, line.end())
 }
 
 fn straighten(edit line: Line) {

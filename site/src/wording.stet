@@ -1,6 +1,5 @@
 // What the page says about a game.
 import ./game { Fold, Game, ticks_per_second }
-import ./tightening { is_free }
 import ./windings { Winding }
 
 // Tenths are rounded down, as a stopwatch does.
@@ -31,7 +30,7 @@ pub fn advice(game: Game) -> Text {
 
 fn next_move(game: Game) -> Text {
   if game.fresh_fold() is some((fold, _)) { return fold_text(fold) }
-  if is_free(game.line) { return "Nothing's in the way. The line is pulling straight…" }
+  if game.line.is_free() { return "Nothing's in the way. The line is pulling straight…" }
   last = game.line.windings.list.last()
     else return "No windings left! Move to where the door can see the cart."
 
