@@ -1,8 +1,8 @@
 // Whole banquets, played by the rules alone.
 import vectors { vec2 }
-import ./floor { Point, distance }
-import ./game { Game, ticks_per_second }
-import ./helpers { at, driven, folded, spelled, unwound }
+import ./floor { Point, distance, door }
+import ./game { Game, closing_time, ticks_per_second }
+import ./helpers { at, driven, folded, retracing_push, served_now, spelled, unwound }
 import ./lunches { Lunch, banquet_surprise, banquets, menu }
 import ./rooms { Room }
 import ./scores { Score }
@@ -149,17 +149,93 @@ test "no two tables are ever in reach at once" {
   }
 }
 
-test "the best folds beat each banquet's par, with time to spare" {
-  lunch = each(banquets)
-  var game = Game(lunch)
-  game = match lunch.title {
+fn after_best_folds(lunch: Lunch) -> Game {
+  game = Game(lunch)
+  folded(match lunch.title {
     "Nested Baskets" => driven(game, [at(-1100, 5200)])
     "Lotus Wrap" => driven(game, [at(-3000, 4000), at(1100, 4700)])
     else => driven(folded(driven(game, [at(-4200, 3500)])), [at(-1100, 3100)])
+  })
+}
+
+test "the best folds beat each banquet's par, with time to spare" {
+  lunch = each(banquets)
+  won = unwound(after_best_folds(lunch))
+  expect won.phase == :serving and won.clock < (lunch.par_seconds - 5) * ticks_per_second
+}
+
+// These times were taken before the shuffle could be skipped.
+test "the same pushes and folds give the same times as they always have" {
+  expect left_alone(after_best_folds(banquets[0]), 600).clock == 355
+  expect unwound(after_best_folds(banquets[1])).clock == 738
+  expect left_alone(after_best_folds(banquets[2]), 600).clock == 537
+}
+
+test "serving now wins at the clock's time, and everyone is served in turn and seated" {
+  set_time_limit(120s)
+  shuffling = left_alone(after_best_folds(banquets[each(0, 2)]), each(0, 30, 200))
+  won = served_now(shuffling)
+  expect not shuffling.line.is_straight() and won.line.points == [door, shuffling.line.end()]
+  expect won.phase == :serving and Score.of(won) == Score.of(shuffling)
+
+  seated = left_alone(won, 15 * ticks_per_second)
+  expect seated.phase == :served and seated.clock == shuffling.clock
+  expect seated.diners.map(diner => diner.ticket) == shuffling.queue.waiting.map(it => it.ticket)
+  for diner in seated.diners {
+    expect seated.line.tables.any(
+      table => (diner.position - table.center.vector()).length() < 2000.0
+    )
+  }
+}
+
+fn refuses_to_serve(game: Game) -> Bool { not game.can_serve_now() and served_now(game) == game }
+
+test "serving now waits for the last winding, even if that's undone by driving" {
+  var game = after_best_folds(banquets[1])
+  while not game.line.is_free() {
+    expect refuses_to_serve(game)
+    game.tick(retracing_push(game))
   }
 
-  won = unwound(folded(game))
-  expect won.phase == :serving and won.clock < (lunch.par_seconds - 5) * ticks_per_second
+  expect game.undoings.size == 2 and served_now(game).phase == :serving
+}
+
+test "serving now waits while a table hides the cart from the door, though no winding is left" {
+  hidden = crossing_nothing(after_best_folds(banquets[0]), [at(-4300, 4100)])
+  expect listed(hidden) == "" and refuses_to_serve(hidden)
+  expect served_now(driven(hidden, [at(-3500, 4800)])).phase == :serving
+}
+
+test "nothing is served now without a fold, even once the line is free" {
+  var game = Game(each(menu[0], banquets[0])), was_free = false
+  while not game.phase.is_won() {
+    expect refuses_to_serve(game)
+    was_free = was_free or game.line.is_free()
+    game.tick(retracing_push(game))
+  }
+
+  expect was_free
+}
+
+test "a fold that's still left needn't be used before serving now, and can't be afterwards" {
+  game = folded(driven(Game(Lunch { ..banquets[0], folds: 2 }), [at(-1100, 5200)]))
+  won = served_now(driven(game, [at(-2600, 3600)]))
+  expect won.phase == :serving and distance(won.line.end(), at(-3700, 3000)) < 1500.0
+  expect won.folds_left == 1 and folded(won) == won
+}
+
+test "nothing is served now after a win, or once the restaurant has closed on a shuffling line" {
+  beside = driven(Game(banquets[0]), [at(-1100, 5200)])
+  expect refuses_to_serve(served_now(folded(beside)))
+
+  var late = copy beside
+  while late.clock < closing_time - 1 {
+    late.tick((beside.cart.position - late.cart.position) / 400.0)
+  }
+
+  closed = left_alone(folded(late), 1)
+  expect served_now(folded(late)).phase == :serving
+  expect closed.phase == :closed and closed.line.is_free() and refuses_to_serve(closed)
 }
 
 // A quicker player than `unwound`, who aims this far along the glow and allows for the cart's

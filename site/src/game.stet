@@ -3,8 +3,8 @@
 import vectors { vec2 }
 import ./cart { Cart, angle_of }
 import ./diners { Diner, seats_for }
-import ./floor { Point, Table, Vector, distance_squared }
-import ./line { Line, is_one_step_on }
+import ./floor { Point, Table, Vector, distance_squared, door, is_open }
+import ./line { Line, are_wound_alike, is_one_step_on }
 import ./lunches { Lunch }
 import ./queue { Queue }
 import ./tea { TeaRound }
@@ -167,6 +167,32 @@ spec fn is_one_fold_on(later: Game, earlier: Game) -> Bool {
       Game { ..later, line: earlier.line, folds: earlier.folds, folds_left: earlier.folds_left },
       earlier,
     )
+}
+
+// An empty list isn't enough, since the cart may be behind a table that the line still bends round.
+pub fn Game.can_serve_now(self) -> Bool {
+  @phase == :unwinding and not @folds.is_empty() and @line.is_free()
+}
+
+// Skips the shuffle after a fold. Like a fold, that comes between two ticks, and takes no time.
+pub fn Game.serve_now(edit self) {
+  spec can_serve = old @phase == :unwinding
+    and old @folds.size > 0
+    and old @line.windings.list.size == 0
+    and is_open(old @line.tables, door, old @line.end())
+  claim if can_serve { @phase == :serving } else { identical(self, old self) }
+
+  // The button is there just when a press would do something.
+  claim old @can_serve_now() == (@phase != old @phase)
+
+  // Nobody gets out of a winding this way, and the time, the bumps, the cart and the customers'
+  // places in line are all as they were.
+  claim are_wound_alike(@line, old @line)
+  claim identical(Game { ..self, line: old @line, phase: old @phase }, old self)
+
+  if not @can_serve_now() { return }
+  @line.pull_straight()
+  @phase = :serving
 }
 
 pub fn Game.tick(edit self, push: Vector) {

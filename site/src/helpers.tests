@@ -47,6 +47,11 @@ pub fn folded(take game: Game) -> Game {
   game
 }
 
+pub fn served_now(take game: Game) -> Game {
+  game.serve_now()
+  game
+}
+
 // The list as the ticket writes it, such as "+Jade -Plum", where + is clockwise.
 pub fn spelled(list: [Winding]) -> Text {
   list.map(it => "{if it.turn == :clockwise { "+" } else { "-" }}{it.cloth.title}").join(" ")
