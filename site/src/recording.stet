@@ -1,12 +1,13 @@
-// A lunch is recorded as its pushes and folds, and replayed by the same rules that played it.
+// A lunch is recorded as the player's moves, and replayed by the same rules that played it.
 import ./floor { Vector }
 import ./game { Game }
 
 // The whole game is kept this often, so that seeking never has far to play.
 const snapshot_ticks = 60
 
-// One tick's push, and how many tables were folded between that tick and the next.
-data Move { push: Vector, folds: Size = 0 }
+// One tick's push, and what the player did between that tick and the next. Serving now wins the
+// lunch, so it comes after any folds.
+data Move { push: Vector, folds: Size = 0, serves_now: Bool = false }
 
 pub type Recording { snapshots: List<Game>, moves: List<Move> }
   claim @snapshots.size == (@moves.size + snapshot_ticks - 1) / snapshot_ticks
@@ -58,6 +59,24 @@ pub fn Recording.record_fold(edit self, edit game: Game) {
   game.fold()
 }
 
+// Skips the shuffle, and records that as part of the latest frame, which is then the last.
+pub fn Recording.record_serve_now(edit self, edit game: Game) {
+  claim identical(game, served_now(old game))
+  claim if keeps_up_with(old self, old game) { keeps_up_with(self, game) }
+
+  // The replay ends on the game that the press left, and the slack lies in every earlier frame.
+  claim if keeps_up_with(old self, old game) and game.phase != old game.phase {
+    identical(frame(self, @length()), game)
+  }
+
+  claim @length() == old @length()
+  claim every clock in 0..@length() { identical(frame(self, clock), frame(old self, clock)) }
+
+  if not game.can_serve_now() { return }
+  @moves[@moves.size - 1].serves_now = true
+  game.serve_now()
+}
+
 pub fn Recording.replay_tick(self, edit game: Game) {
   spec clock = old game.clock
   claim if clock >= @length() {
@@ -73,6 +92,8 @@ pub fn Recording.replay_tick(self, edit game: Game) {
 
     game.fold()
   }
+
+  if move.serves_now { game.serve_now() }
 }
 
 pub fn Recording.game_at(self, clock: Int) -> Game {
@@ -101,6 +122,11 @@ fn folded(take game: Game) -> Game {
   game
 }
 
+fn served_now(take game: Game) -> Game {
+  game.serve_now()
+  game
+}
+
 spec fn after_folds(game: Game, count: Int) -> Game {
   if count <= 0 { game } else { folded(after_folds(game, count - 1)) }
 }
@@ -108,7 +134,8 @@ spec fn after_folds(game: Game, count: Int) -> Game {
 spec fn played(start: Game, moves: [Move], count: Int) -> Game {
   if count <= 0 or count > moves.size { return start }
   move = moves[count - 1]
-  after_folds(ticked(played(start, moves, count - 1), move.push), move.folds)
+  game = after_folds(ticked(played(start, moves, count - 1), move.push), move.folds)
+  if move.serves_now { served_now(game) } else { game }
 }
 
 // The game at this time on its clock, played afresh from the first push.

@@ -50,3 +50,30 @@ test "a replay folds each table when the game did, even beside a snapshot" {
     }
   }
 }
+
+test "a replay ends where the game was served now, even on the fold's tick or beside a snapshot" {
+  set_time_limit(120s)
+  (fold_at, serve_at) = each((150, 150), (180, 180), (150, 179), (150, 180), (150, 181))
+  var game = Game(banquets[0]), recording = Recording(), history = List<Game>()
+  loop {
+    // Until the fold, each press is refused, and mustn't be recorded.
+    if game.clock <= fold_at { recording.record_serve_now(edit game) }
+    if game.clock == fold_at { recording.record_fold(edit game) }
+    if game.clock == serve_at { recording.record_serve_now(edit game) }
+    history.push(game)
+    if game.phase.is_won() { break }
+    way = vec2(-1100.0, 5200.0) - game.cart.position
+    recording.record_tick(edit game, (way - game.cart.velocity * 0.25) / 400.0)
+  }
+
+  recording.record_tick(edit game, vec2(1.0, 0.0))
+  recording.record_serve_now(edit game)
+  expect game.clock == serve_at and recording.length() == serve_at
+  var replayed = recording.game_at(0)
+  for clock, played in history {
+    expect replayed == played and recording.game_at(clock) == played
+    recording.replay_tick(edit replayed)
+  }
+
+  expect replayed.line.is_straight() and recording.game_at(serve_at - 1).line.length() > 30_000
+}
