@@ -4,10 +4,11 @@ import ./controls
 import ./play
 import ./replay
 
-pub type Action = fold | pause | start_over | help
+pub type Action = fold | serve_now | pause | start_over | help
 
 pub const all: List<Command<Action>> = [
   Command { id: Action.fold, label: "Fold a table, in a banquet", keys: "f" },
+  Command { id: Action.serve_now, label: "Serve now, once a fold has freed the line", keys: "n" },
   Command { id: Action.pause, label: "Pause or resume", keys: "p" },
   Command { id: Action.start_over, label: "Start this lunch over", keys: "r" },
   // On a Colemak keyboard R is where S would be, so it steers.
@@ -44,6 +45,7 @@ pub fn press(event: KeyEvent) {
   } else if @listener.press(event, all) is some(chosen) {
     match chosen {
       :fold => play.fold()
+      :serve_now => play.serve_now()
       :pause => if replay.is_open { replay.toggle() } else { play.toggle_pause() }
       :start_over => play.start_over()
       :help => open_help()

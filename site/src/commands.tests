@@ -31,12 +31,13 @@ test "the help lists each shortcut" with test_tabs {
   tab.press("?")
   expect tab.texts(css(".shortcuts dt")) == [
     "Fold a table, in a banquet",
+    "Serve now, once a fold has freed the line",
     "Pause or resume",
     "Start this lunch over",
     "Start over, on any keyboard",
     "Show this help",
   ]
-  expect tab.texts(css(".shortcuts dd")) == ["F", "P", "R", "Backspace", "?"]
+  expect tab.texts(css(".shortcuts dd")) == ["F", "N", "P", "R", "Backspace", "?"]
 }
 
 // What each keyboard types at the places of W, A, S and D. Those keys steer, whatever is on them.

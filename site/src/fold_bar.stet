@@ -1,4 +1,4 @@
-// A banquet's folds, and the button that makes one.
+// A banquet's folds, the button that makes one, and the one that skips the shuffle afterwards.
 import icons { Icon }
 import ./controls
 import ./play
@@ -21,6 +21,11 @@ pub view FoldBar() {
       </button>
     } else if play.can_steer {
       <button disabled><Icon name={icons.fold_horizontal}/>"Fold a table"</button>
+    }
+    if play.can_serve_now {
+      <button class="primary" on.click={play.serve_now()}>
+        <Icon name={icons.fast_forward}/>"Serve now"
+      </button>
     }
   </div>
 }

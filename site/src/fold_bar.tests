@@ -1,22 +1,13 @@
 import test_tabs { BrowserTab, css, role, wait }
 import vectors { vec2 }
 import ./player {
-  cart_position, customers_in_turn, drawn_line, drive_to, figures, hold, listed, open_lunch,
-  position_of,
+  baskets, beside_ginger, cart_position, customers_in_turn, drawn_line, drive_to, figures, hold,
+  listed, open_lunch, position_of,
 }
 
 with test_tabs
 
-const baskets = "+Jade +Chili +Ginger -Chili -Jade"
-
 fn standing(tab: BrowserTab) -> List<Text> { tab.texts(css(".table")) }
-
-fn beside_ginger() -> BrowserTab {
-  tab = open_lunch("Nested Baskets")
-  drive_to(tab, -1100.0, 5200.0)
-  expect listed(tab) == baskets
-  tab
-}
 
 fn is_unfolded(tab: BrowserTab) -> Bool {
   standing(tab) == ["Jade", "Ginger", "Chili"]

@@ -32,7 +32,8 @@ pub view Help(on.close) {
     <p>
       "In a banquet you may fold a table away. Drive close until it's ringed, and press F or the "
       "Fold button. All of its windings leave the list, and opposites that are now neighbors "
-      "cancel. Folds are few, so read the list before you choose."
+      "cancel. Folds are few, so read the list before you choose. Once no windings are left and "
+      "the door can see your cart, press N or Serve now to skip the shuffle."
     </p>
     <shortcuts.Sheet commands={commands.all}/>
     <footer><button class="primary" on.click={on.close()}>"Back to lunch"</button></footer>

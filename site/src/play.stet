@@ -17,11 +17,12 @@ pub var is_paused = false
 pub live saved = storage.slot("scores", Scores {})
 pub live can_steer = @current.phase is :waiting | :unwinding
 
-// A replay needs a win, and the help pauses, so nothing can be folded during either.
+// A replay needs a win, and the help pauses, so neither of these is offered during either.
 pub live table_to_fold = if @is_paused { none } else { @current.table_to_fold() }
+pub live can_serve_now = not @is_paused and @current.can_serve_now()
 
-// The recording's proofs hold as long as every tick and fold of this game, and no other, goes
-// through it.
+// The recording's proofs hold as long as every change to this game, and to no other, goes through
+// it.
 tested claim @recording.length() == @current.clock
 
 pub fn start(take chosen: Lunch) {
@@ -67,7 +68,14 @@ pub fn fold() {
   if @table_to_fold is none { return }
   before = Tally.of(@current)
   @recording.record_fold(edit @current)
-  sound.announce(before, Tally.of(@current))
+  respond_to_change(before)
+}
+
+pub fn serve_now() {
+  if not @can_serve_now { return }
+  before = Tally.of(@current)
+  @recording.record_serve_now(edit @current)
+  respond_to_change(before)
 }
 
 task run_game {
@@ -84,6 +92,10 @@ fn tick() {
   push = controls.push_on(@current.cart.position)
   before = Tally.of(@current)
   @recording.record_tick(edit @current, push)
+  respond_to_change(before)
+}
+
+fn respond_to_change(before: Tally) {
   now = Tally.of(@current)
   if now.is_won and not before.is_won { save_score() }
   sound.announce(before, now)

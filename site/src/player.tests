@@ -94,6 +94,16 @@ pub fn wait_for_cart(tab: BrowserTab, place: Vector) {
   panic("the cart isn't there after ten seconds")
 }
 
+pub const baskets = "+Jade +Chili +Ginger -Chili -Jade"
+
+// Opens Nested Baskets, and stops on Ginger's left without having crossed a stripe.
+pub fn beside_ginger() -> BrowserTab {
+  tab = open_lunch("Nested Baskets")
+  drive_to(tab, -1100.0, 5200.0)
+  expect listed(tab) == baskets
+  tab
+}
+
 // Wins Wedding Feast, in an upright room, by folding Chili and then Indigo.
 pub fn win_wedding_feast(tab: BrowserTab) {
   drive_to(tab, -4200.0, 3500.0)

@@ -1,5 +1,5 @@
 import test_tabs { css, open_tab, role, wait }
-import ./player { drive_to, figures, hold, open_lunch, open_muted, unwind }
+import ./player { beside_ginger, drive_to, figures, hold, open_lunch, open_muted, unwind }
 
 data FakeSpeaker { allows_sound: Bool = true }
 
@@ -58,6 +58,15 @@ test "a fold that takes windings off chimes once" {
   tab.press("f")
   wait(300ms)
   expect heard() == ["rising"]
+}
+
+test "serving now has the fanfare, just once" {
+  set_time_limit(120s)
+  tab = beside_ginger()
+  tab.click(role(:button, "Unmute"))
+  for key in ["n", "f", "n", "n"] { tab.press(key) }
+  wait(300ms)
+  expect heard() == ["rising", "fanfare", "blip", "blip", "blip"]
 }
 
 test "a muted game is silent until it's unmuted" {
