@@ -48,6 +48,9 @@ aside { grid-area: aside; display: flex; flex-direction: column; gap: 1rem; marg
   .caption p { font-size: 1.05rem }
   aside { margin-top: 0.5rem }
 
+  /* After a banquet the words fill the row where Serve now was, so a late tap presses nothing. */
+  .caption > :global(.fold-bar) + p:has(+ .primary) { min-height: 2.75rem; align-content: center }
+
   /* Its play button takes the focus, which would scroll the masthead away if it were any lower. */
   aside > :global(.replay) { order: -1; gap: 0; margin-top: -0.5rem }
 }

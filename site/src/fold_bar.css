@@ -1,4 +1,4 @@
-.fold-bar { display: flex; align-items: center; gap: 0.75rem }
+.fold-bar { display: flex; flex-wrap: wrap; align-items: center; justify-content: center; gap: 0.4rem 0.75rem }
 .folds-left { color: var(--gold); font-weight: 600; white-space: nowrap }
 
 /* After a win the count shares a row with the caption's buttons, or a phone would have to scroll. */

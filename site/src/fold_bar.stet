@@ -3,13 +3,21 @@ import icons { Icon }
 import ./controls
 import ./play
 import ./replay
+import ./screen
 
 // A browser sends no click for a second finger, while the first one is holding the floor.
 fn fold_if_steering() {
   if controls.grip is not none { play.fold() }
 }
 
+fn serve_if_steering() {
+  if controls.grip is not none { play.serve_now() }
+}
+
 pub view FoldBar() {
+  // A phone has room for one button in this row, and with no folds left the other is of no use.
+  live makes_way = screen.is_small and play.can_serve_now and play.current.folds_left == 0
+
   <div class="fold-bar">
     <span class="folds-left">"{replay.shown.folds_left.with_noun("fold", "folds")} left"</span>
 
@@ -19,11 +27,11 @@ pub view FoldBar() {
       <button class="primary" on.click={play.fold()} on.pointerdown={fold_if_steering()}>
         <Icon name={icons.fold_horizontal}/>"Fold {table.cloth.title}"
       </button>
-    } else if play.can_steer {
+    } else if play.can_steer and not @makes_way {
       <button disabled><Icon name={icons.fold_horizontal}/>"Fold a table"</button>
     }
     if play.can_serve_now {
-      <button class="primary" on.click={play.serve_now()}>
+      <button class="primary" on.click={play.serve_now()} on.pointerdown={serve_if_steering()}>
         <Icon name={icons.fast_forward}/>"Serve now"
       </button>
     }

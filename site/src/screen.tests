@@ -3,8 +3,10 @@ import test_tabs {
 }
 import vectors { vec2 }
 import ./player {
-  cart_position, drive_figure_eight, figures, hold, is_inside, listed, open_muted, wait_for_cart,
+  cart_position, drawn_line, drive_figure_eight, drive_to, figures, hold, is_inside, listed,
+  open_lunch, open_muted, point_at, wait_for_cart,
 }
+import ./trail { Trail }
 
 with test_tabs
 
@@ -146,4 +148,67 @@ test "a second finger can fold while the first one steers" {
   tab.finger_down("Fold Ginger", 20.0, 20.0, finger: 2)
   tab.finger_up(finger: 2)
   expect tab.texts(css(".table")) == ["Jade", "Chili"] and tab.count(css(".tug")) == 1
+}
+
+test "on a phone held either way, Serve now is in view, and a tap on it wins and pushes nothing" {
+  set_time_limit(120s)
+  phone = each(phones)
+  tab = touch_beside_ginger(phone)
+  tab.finger_up()
+  wait(1s)
+  tab.tap("Fold Ginger")
+  wait(500ms)
+  expect tab.texts(css(".fold-bar > *")) == ["0 folds left", "Serve now"]
+  expect_in_view(tab, phone)
+  button = tab.bounding_box("Serve now")
+  expect button.height >= 44.0 and is_inside(button, tab.bounding_box(css(".caption")))
+
+  place = cart_position(tab)
+  tab.finger_down("Serve now", 20.0, 20.0)
+  wait(200ms)
+  expect tab.count(css(".tug")) == 0
+  tab.finger_up()
+  expect tab.is_visible("The line runs straight. Dumplings for everyone!")
+  wait(300ms)
+  expect cart_position(tab) == place
+  expect_in_view(tab, phone)
+
+  // A tap that comes just after the win mustn't start the next lunch.
+  expect not tab.bounding_box("Next lunch").overlaps(button)
+}
+
+test "a second finger can serve now while the first one steers, but doesn't just by folding" {
+  set_time_limit(120s)
+  tab = touch_beside_ginger(phones[0])
+  for button in ["Fold Ginger", "Serve now"] {
+    expect not tab.is_visible("Next lunch")
+    tab.finger_down(button, 20.0, 20.0, finger: 2)
+    tab.finger_up(finger: 2)
+  }
+
+  expect tab.is_visible("The line runs straight. Dumplings for everyone!")
+}
+
+test "with a fold still left, both buttons are in view on a phone held either way" {
+  set_time_limit(300s)
+  tab = open_lunch("Wedding Feast")
+  drive_to(tab, -4200.0, 5500.0)
+  tab.press("f")
+
+  // The other six windings are undone by leading the cart back along the line.
+  tab.pointer_down()
+  for _ in 0..400 {
+    if tab.is_visible("Serve now") { break }
+    point_at(tab, Trail(drawn_line(tab).reversed()).pose_at(1100.0).position)
+    wait(if figures(tab)[0] is "0" | "1" { 100ms } else { 300ms })
+  }
+
+  tab.pointer_up()
+  for phone in phones {
+    tab.resize(phone.width, phone.height)
+    expect_in_view(tab, phone)
+    parts = tab.bounding_boxes(css(".fold-bar > *"))
+    expect parts.size == 3 and tab.is_visible("1 fold left") and tab.is_visible("Serve now")
+    expect parts.all(part => is_inside(part, tab.bounding_box(css(".caption"))))
+  }
 }
