@@ -2,8 +2,8 @@ import test_tabs { BrowserTab, becomes_true, css, wait }
 import vectors { vec2 }
 import ./floor { Vector }
 import ./player {
-  cart_position, customers_in_turn, drawn_line, drive_figure_eight, drive_to, figures, hold,
-  open_lunch, open_muted, position_of, spelled_tags, unwind, unwind_watching,
+  beside_ginger, cart_position, customers_in_turn, drawn_line, drive_figure_eight, drive_to,
+  figures, hold, open_lunch, open_muted, position_of, spelled_tags, unwind, unwind_watching,
 }
 
 with test_tabs
@@ -89,12 +89,12 @@ data Picture {
   tea_cart: Vector,
 }
 
-fn picture_of(tab: BrowserTab) -> Picture {
+fn picture_of(tab: BrowserTab, customers: Int = 33) -> Picture {
   Picture {
     figures: figures(tab),
     rail: tab.texts(css(".rail li")),
     line: drawn_line(tab),
-    customers: customers_in_turn(tab, 33),
+    customers: customers_in_turn(tab, customers),
     tea_cart: position_of(tab, css(".tea-cart")),
   }
 }
@@ -326,5 +326,36 @@ test "the replay slows within 0.6 seconds of a fold" {
     wait(100ms)
     step = replay_clock(tab) - before
     expect if (tick - before).abs() <= 36 { step is 3 | 4 } else { step == 15 }
+  }
+}
+
+test "a lunch that was served now is replayed up to the press, with its slack until then" {
+  set_time_limit(120s)
+  tab = beside_ginger()
+  tab.press("f")
+  time = figures(tab)[1]
+  wait(500ms)
+  tab.press("n")
+  at_the_press = picture_of(tab, customers: 91)
+  wait(1s)
+  tab.click("Watch the replay")
+  expect tab.texts(css(".replay small")) == List.filled(5, time)
+  expect says_soon(tab, "And the line runs straight.") and tab.is_visible("Play the replay")
+  expect picture_of(tab, customers: 91) == at_the_press and at_the_press.line.size == 2
+  end = replay_clock(tab)
+  expect end == tick_of_fold(tab, time) + 30
+
+  // The slack still lies round Jade and Chili, and N can't take it in here.
+  tab.type("Replay time", "{end - 1}")
+  slack = picture_of(tab, customers: 91)
+  expect slack.line.any(it => it.x > 4400.0) and slack.line.any(it => it.x < -4400.0)
+  tab.press("n")
+  expect picture_of(tab, customers: 91) == slack and not tab.is_visible("Serve now")
+
+  tab.type("Replay time", "0")
+  expect figures(tab) == ["5", "0:00.0", "0"]
+  for (clock, seen) in [(end, at_the_press), (end - 1, slack)] {
+    tab.type("Replay time", "{clock}")
+    expect picture_of(tab, customers: 91) == seen
   }
 }
