@@ -2,6 +2,7 @@ import test_tabs {
   BoundingBox, BrowserTab, css, open_blank_tab, open_tab, role, wait, becomes_true,
 }
 import vectors { vec2 }
+import ./lunches { banquets, menu }
 import ./player {
   cart_position, drawn_line, drive_figure_eight, drive_to, figures, hold, is_inside, listed,
   open_lunch, open_muted, point_at, wait_for_cart,
@@ -210,5 +211,26 @@ test "with a fold still left, both buttons are in view on a phone held either wa
     parts = tab.bounding_boxes(css(".fold-bar > *"))
     expect parts.size == 3 and tab.is_visible("1 fold left") and tab.is_visible("Serve now")
     expect parts.all(part => is_inside(part, tab.bounding_box(css(".caption"))))
+  }
+}
+
+test "at 1366x768 the whole menu is in view, whichever lunch is chosen" {
+  set_time_limit(120s)
+  tab = open_muted()
+  tab.resize(1366, 768)
+  tab.set_frame_rate(10)
+
+  // Saved times take up room in the rows.
+  scores = (menu + banquets).map(lunch => `"` + lunch.title + `":{"ticks":35999,"bumps":0}`)
+  tab.store(:local, "scores", `{"best":{` + scores.join(",") + `}}`)
+  expect tab.texts(css("nav small")) == List.filled(9, "9:59.9")
+
+  window = BoundingBox { x: 0.0, y: 0.0, width: 1366.0, height: 768.0 }
+  for title in tab.texts(css("nav .title")) {
+    tab.click(css("nav .title", text: title))
+    rows = tab.bounding_boxes(css("nav button"))
+    expect tab.texts(css(".receipt h2")) == [title] and rows.size == 11
+    expect rows.all(row => is_inside(row, window) and row.height >= 24.0)
+    expect is_inside(tab.bounding_box(css("main")), window)
   }
 }
