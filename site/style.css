@@ -13,7 +13,7 @@
 }
 
 body { background: var(--night); color: var(--paper) }
-dialog { width: min(38rem, 100vw - 1.5rem); background: var(--lacquer) }
+dialog { width: min(44rem, 100vw - 1.5rem); background: var(--lacquer) }
 
 .cloth-jade { --cloth: #17805c }
 .cloth-chili { --cloth: #cf3526 }

@@ -234,3 +234,10 @@ test "at 1366x768 the whole menu is in view, whichever lunch is chosen" {
     expect is_inside(tab.bounding_box(css("main")), window)
   }
 }
+
+test "at 1366x768 the help's last button is in view" {
+  tab = open_muted()
+  tab.resize(1366, 768)
+  tab.press("?")
+  expect is_inside(tab.bounding_box("Back to lunch"), tab.bounding_box(css("dialog")))
+}
