@@ -35,6 +35,12 @@ aside { grid-area: aside; display: flex; flex-direction: column; gap: 1rem; marg
 /* This keeps the buttons still while the words change. */
 .caption p:not(:only-child) { flex: 1 1 18rem; text-align: start }
 
+/* This is the window in which menu_board.css closes up the menu's rows. On a touch screen the text
+   would be larger, and push the last of them out of view. */
+@media (min-width: 901px) and (min-height: 501px) and (max-height: 900px) {
+  aside { gap: 0.5rem; font-size: 0.875rem }
+}
+
 /* This is the screen on which screen.stet moves the figures up to the masthead. */
 @media (max-width: 900px), (max-height: 500px) {
   main {

@@ -15,7 +15,7 @@ small { color: inherit; opacity: 0.75; font-variant-numeric: tabular-nums }
 
 /* Beside the room in a low window, the rows close up so that the whole menu is in view. */
 @media (min-width: 901px) and (min-height: 501px) and (max-height: 900px) {
-  nav { gap: 0; margin-top: -0.5rem }
+  nav { gap: 0 }
   h3 { margin-top: 0.3rem }
   button { padding-block: 0.15rem }
 }

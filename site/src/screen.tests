@@ -214,10 +214,12 @@ test "with a fold still left, both buttons are in view on a phone held either wa
   }
 }
 
-test "at 1366x768 the whole menu is in view, whichever lunch is chosen" {
+test "at 1366x768 the whole menu is in view, whichever lunch is chosen, even on a touch screen" {
   set_time_limit(120s)
-  tab = open_muted()
+  tab = open_blank_tab()
+  if each(false, true) { tab.add_touch_screen() }
   tab.resize(1366, 768)
+  tab.visit("/")
   tab.set_frame_rate(10)
 
   // Saved times take up room in the rows.
