@@ -154,9 +154,13 @@ spec fn is_faithful(recording: Recording) -> Bool {
     }
 }
 
-// Whether this is the recording of all that has been played of this game.
+// Whether this is the recording of all that has been played of this game. No refused press is kept
+// in it, or a later fold could make that one work in the replay.
 spec fn keeps_up_with(recording: Recording, game: Game) -> Bool {
   is_faithful(recording)
     and game.clock == recording.length()
-    and if game.phase == :unwinding { identical(game, frame(recording, game.clock)) }
+    and if game.phase == :unwinding {
+      identical(game, frame(recording, game.clock))
+        and not recording.moves[game.clock - 1].serves_now
+    }
 }
