@@ -86,7 +86,9 @@ following the glow. The six and Chef's Surprise have no folds.
   a fold, while paused, behind the help, in a replay, after a win or after closing, and such a press
   is forgotten.
 - A fold that's still left needn't be used first. A second finger can press the button while the
-  first one steers, and at 390x800 and 844x390 it's in view with the room.
+  first one steers.
+- At 390x800 and 844x390 the button is in view with the room. On a small screen it takes the Fold
+  button's place, if no folds are left.
 
 ## Limits
 
@@ -121,8 +123,8 @@ just its corners, is always clear of every standing table (floor.stet, line.stet
 either: tightening leaves both ends and the list of windings unchanged, and that list is always what
 you'd get by walking the line afresh from the door (stripes.stet, line.stet, tightening.stet). The
 line always ends at the cart, to the nearest millimeter (game.stet). That the line does get tight is
-only tested. So is its pace after a fold: that it moves under 40 cm in a tick, and that even 170 meters
-of it are straight within ten seconds.
+only tested. So is its pace when it's left to shuffle after a fold: that it moves under 40 cm in a
+tick, and that even 170 meters of it are straight within ten seconds.
 
 **Customers keep their places.** It's proved that those who wait are in ticket order by their distance
 along the line, that they're served in that order, one every tenth of a second, and that none is
@@ -136,13 +138,21 @@ it's straight, a straight line has no windings, and a win is never taken back. A
 closes when its clock reaches ten minutes, and no sooner (game.stet, line.stet). A line that was
 straight to begin with would wait for the first push, but no lunch starts that way.
 
+**Serving now skips only the wait.** It's proved that it wins just when the lunch is being unwound, a
+table has been folded, no windings are left and a straight line from the door to the cart is clear of
+every standing table. The line is then that straight one, and the clock, the bumps, the carts and the
+customers' order are as they were. Otherwise it changes nothing (line.stet, game.stet). Refusing it
+while paused, behind the help or in a replay is only tested. So are when the button is drawn, and
+that the time is saved.
+
 **A replay shows each winding coming undone.** It's proved that the replay's list gains just the
 windings that each tick took off the line, with that tick's time, and that the cart had just crossed
 each one's stripe the other way (windings.stet, stripes.stet, game.stet). It's also proved that
 seeking or playing to any tick after the first push gives the very game that was played then, with
-its folds, so long as every tick and fold went through the recording (recording.stet). That the page
-does send them all through it is only tested, and so are the replay's speeds and controls, and how a
-fold's windings are listed among the others.
+its folds, and that a lunch that was served now ends at the press. That holds so long as every tick,
+fold and press went through the recording (recording.stet). That the page does send them all through
+it is only tested, and so are the replay's speeds and controls, and how a fold's windings are listed
+among the others.
 
 It's also proved that recording a score keeps the better time and the fewer bumps, and changes no
 other lunch's (scores.stet). It's proved that no note is rung while the game is muted, or while the
@@ -162,9 +172,9 @@ The rest is only tested:
 - From the pixels of screenshots: that the five tables differ in color, that each stripe and each tag
   has its table's, that the arrows, the glow, the ring and a folded table's mark can be seen, that
   nothing covers "Undone!", and which strand is on top at the few crossings where nobody stands.
-- What's in view on a phone, and which names the list shortens.
-- That a replay stands still behind the help, and that the same pushes give the same times and bumps
-  as they always have.
+- What's in view on a phone and at 1366x768, and which names the list shortens.
+- That a replay stands still behind the help, and that the same pushes and folds give the same times
+  as they always have, and in the six lunches the same bumps.
 
 Nothing checks what comes out of the browser's speaker (speaker.stet), or the other colors, the fades
 and the decoration.
