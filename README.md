@@ -97,67 +97,73 @@ your cart aside would bend the line, and after closing time.
 
 ## The rules, and what's proved
 
-The proofs are about the game's values, and cover each call that returns. None says that the page
-can't panic, or what it draws.
+Apart from the one on sound, the proofs are about the game's rules, and not the page round them. It's
+only tested that keys, clicks and taps reach the game, that pausing, the help and a replay hold them
+back, and that the page draws what the game says. The game moves in steps called ticks, and it's only
+tested that the page plays sixty a second. Nothing proves that the page can't panic or hang.
+REVIEWS.md has the known bugs.
 
-**Only neighboring opposite windings round the same table cancel.** It's proved that a new winding
-either removes the last one, when that's its opposite, or joins the end of the list. The others stay
-as they are, and no pair that could cancel is left (windings.stet). A tick changes the list by just
-the stripes that the cart's own step crossed, so a cart that stays put changes nothing (game.stet).
-A step counts as a crossing just when it passes behind the table, as seen from the door
-(stripes.stet). That a room's tables are listed in order, each with its own cloth, is checked as a
-lunch starts. That each lunch starts with the windings that it's meant to have is only tested.
+**Only neighboring opposite windings round the same table cancel** (windings.stet, stripes.stet,
+game.stet).
+- Proved: a new winding cancels the last one if that's its opposite, and otherwise joins the end of
+  the list. The others stay as they are, and no pair that could cancel is left. Apart from a fold, the
+  list changes only when the cart crosses a stripe, by passing behind a table as seen from the door.
+- Checked as a lunch starts: its tables are listed in order, and each has its own cloth.
+- Only tested: that each lunch starts with the windings that it's meant to have.
 
-**A fold takes off just its table's windings, and the opposites that this makes neighbors.** It's
-proved that every winding round that table goes, that any others go as opposite pairs with nothing
-left between them, that the rest keep their order, and that no pair that could cancel is left
-(windings.stet). The list is then what you'd get by walking the line afresh round the standing tables
-(stripes.stet, line.stet). The game folds just when it's being unwound, with a fold left and a table
-within 1.5 meters of the cart, to the nearest millimeter. That takes one table in reach and one fold,
-and moves neither the line, the carts nor the customers. Otherwise it changes nothing (game.stet).
-That the pair nearest the door cancels first is only tested, against a slow model. So is refusing a
-fold while paused, behind the help or in a replay, and which lunches have folds.
+**A fold takes off just its table's windings, and the opposites that this makes neighbors**
+(windings.stet, stripes.stet, line.stet, game.stet).
+- Proved: every winding round that table goes. Any others go as opposite pairs with nothing left
+  between them. The rest keep their order, and no pair that could cancel is left.
+- Proved: a fold works just when the lunch is under way, a fold is left, and the cart is within 1.5
+  meters of a table. It takes one table in reach and one fold, and doesn't move the line, the carts or
+  the customers. At any other time it changes nothing.
+- Only tested: that the pair nearest the door cancels first, and which lunches have folds.
 
-**Tightening never pulls the line through a table.** It's proved that every part of the line, and not
-just its corners, is always clear of every standing table (floor.stet, line.stet). It can't hop over one
-either: tightening leaves both ends and the list of windings unchanged, and that list is always what
-you'd get by walking the line afresh from the door (stripes.stet, line.stet, tightening.stet). The
-line always ends at the cart, to the nearest millimeter (game.stet). That the line does get tight is
-only tested. So is its pace when it's left to shuffle after a fold: that it moves under 40 cm in a
-tick, and that even 170 meters of it are straight within ten seconds.
+**Tightening never pulls the line through a table** (floor.stet, stripes.stet, line.stet,
+tightening.stet, game.stet).
+- Proved: the line always runs from the door to the cart, and all of it is clear of every standing
+  table. It can't hop over one either, since tightening never changes the windings, and the list is
+  always what you'd get by walking the line afresh round the standing tables.
+- Only tested: that the line does get tight. So is its pace when it's left to shuffle after a fold:
+  it moves under 40 cm in a tick, and even 170 meters of it are straight within ten seconds.
 
-**Customers keep their places.** It's proved that those who wait are in ticket order by their distance
-along the line, that they're served in that order, one every tenth of a second, and that none is
-lost or left waiting when serving ends (queue.stet, game.stet). Turning those distances into places
-is only tested: through all six lunches, and in the first one's picture as it's played, served and
-replayed, both indoors and in the street.
+**Customers keep their places** (queue.stet, game.stet).
+- Proved: each customer is further back along the line than the one with the ticket before. They're
+  served in that order, one every tenth of a second, and nobody is lost or left waiting.
+- Only tested: where on the floor or in the street that puts them.
 
-**Serving begins once the line runs straight.** It's proved that, from the first push on, serving
-starts on the very tick when the line is one straight stretch from the door. Nobody is served unless
-it's straight, a straight line has no windings, and a win is never taken back. A lunch that isn't won
-closes when its clock reaches ten minutes, and no sooner (game.stet, line.stet). A line that was
-straight to begin with would wait for the first push, but no lunch starts that way.
+**Serving begins once the line runs straight** (line.stet, game.stet).
+- Proved: after the first push, serving starts on the very tick when the line has no corners left
+  between the door and the cart. Nobody is served before then, such a line has no windings, and a win
+  is never taken back. A lunch that isn't won closes at ten minutes, and no sooner.
+- Only tested: that a line with nothing in its way does lose its last corner, so that the lunch
+  can be won without "Serve now".
 
-**Serving now skips only the wait.** It's proved that it wins just when the lunch is being unwound, a
-table has been folded, no windings are left and a straight line from the door to the cart is clear of
-every standing table. The line is then that straight one, and the clock, the bumps, the carts and the
-customers' order are as they were. Otherwise it changes nothing (line.stet, game.stet). Refusing it
-while paused, behind the help or in a replay is only tested. So are when the button is drawn, and
-that the time is saved.
+**Serving now skips only the wait** (line.stet, game.stet).
+- Proved: it wins just when the lunch is under way, a table has been folded, no windings are left, and
+  a straight line from the door to the cart would clear every standing table. The line is then that
+  straight one, and the clock, the bumps, the carts and the customers' order are as they were. At any
+  other time it changes nothing.
+- Only tested: when the button is there, and that the time is saved.
 
-**A replay shows each winding coming undone.** It's proved that the replay's list gains just the
-windings that each tick took off the line, with that tick's time, and that the cart had just crossed
-each one's stripe the other way (windings.stet, stripes.stet, game.stet). It's also proved that
-seeking or playing to any tick after the first push gives the very game that was played then, with
-its folds, and that a lunch that was served now ends at the press. That holds so long as every tick,
-fold and press went through the recording (recording.stet). That the page does send them all through
-it is only tested, and so are the replay's speeds and controls, and how a fold's windings are listed
-among the others.
+**A replay shows each winding coming undone** (windings.stet, stripes.stet, game.stet,
+recording.stet).
+- Proved: the game notes just the windings that the cart undid, each with its time, and the cart had
+  just crossed each one's stripe the other way.
+- Proved: playing or scrubbing a recording to any moment gives the very game that was played then,
+  with its folds. A lunch that was served now ends at the press.
+- Only tested: that the page records every tick, fold and press, which that proof relies on. So is
+  the list beside the replay, which is made from the game's notes and its folds, and so are the
+  replay's speeds and controls.
 
-It's also proved that recording a score keeps the better time and the fewer bumps, and changes no
-other lunch's (scores.stet). It's proved that no note is rung while the game is muted, or while the
-browser says that it doesn't allow sound (sound.stet, app.stet). That rests on Stet's experimental
-model of a page.
+**A best score is never made worse** (scores.stet).
+- Proved: recording a score keeps the better time and the fewer bumps, and changes no other lunch's.
+- Only tested: that a win is recorded with its own time and bumps, and is still there after a reload.
+
+**A muted game is silent** (sound.stet, app.stet).
+- Proved: no note is rung while the game is muted, or while the browser says that it doesn't allow
+  sound. That rests on Stet's experimental model of a page.
 
 The rest is only tested:
 - How both carts move and collide, what counts as a bump, and the line's 20 meters.
