@@ -31,6 +31,8 @@
   Feast, fold Ginger and drive out the other six windings. "Serve now" showed for about a tenth of a
   second before the line was straight. "Next lunch" then covers its right 44 pixels, and a tap there
   started Banquet Surprise. They overlap at 844x390 too. With no folds left, they don't.
+  "Next lunch" also moves under "Watch the replay" when that's tapped, at both sizes. A double tap is
+  harmless, but a second tap 0.6 seconds later started the next lunch.
 - **On a Russian layout F, N and P do nothing,** though the help lists them. The buttons work. This
   was tried with made-up key events, and not a real keyboard.
 - **A stray second finger on the floor ends the steering.** Once it lifts, the first finger no longer
