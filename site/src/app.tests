@@ -1,7 +1,8 @@
-import test_tabs { css, open_tab, wait }
+import test_tabs { becomes_true, css, open_tab, wait }
 import vectors { vec2 }
 import ./player {
-  cart_position, drawn_line, figures, hold, open_muted, point_at, position_of, unwind,
+  cart_position, customers_in_turn, drawn_line, figures, hold, open_muted, point_at, position_of,
+  unwind,
 }
 
 with test_tabs
@@ -94,6 +95,36 @@ test "once the line is unwound it's drawn straight, and everyone is served" {
   wait(4s)
   expect tab.count(css(".diner")) == 33
   expect tab.is_visible("All 33 customers were served, in the order that they came.")
+}
+
+test "a cart that comes to rest just out from behind Jade is served, and so it is in the replay" {
+  set_time_limit(120s)
+  tab = open_muted()
+  tab.set_frame_rate(10)
+  wait(200ms)
+  legs = [("down", 22), ("left", 12), ("up", 14), ("right", 16), ("down", 12), ("right", 15)]
+  for (key, tenths) in legs { hold(tab, key, 100ms * tenths) }
+  wait(1100ms)
+  tab.key_down("up")
+  wait(200ms)
+  hold(tab, "right", 300ms)
+  tab.key_up("up")
+
+  // The clock is at 0:10.7, and this waits until 0:12.5.
+  wait(1800ms)
+  expect cart_position(tab) == vec2(4066.0, 4459.0)
+  expect tab.is_visible("The line runs straight. Dumplings for everyone!")
+  expect tab.count(css(".met")) == 3
+  won = figures(tab)
+  for _ in 0..4 {
+    _ = customers_in_turn(tab, 33)
+    wait(1s)
+  }
+
+  expect tab.is_visible("All 33 customers were served, in the order that they came.")
+  tab.click("Watch the replay")
+  expect becomes_true(15s, () => tab.is_visible("And the line runs straight."))
+  expect figures(tab) == won and tab.is_visible("Play the replay")
 }
 
 test "the help pauses the game, and a key that's let go behind it doesn't stick" {
