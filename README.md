@@ -31,6 +31,9 @@ tried only in Chromium.
 - On a small screen the time and the bumps move up beside the title, and on a phone that's on its side
   everything else stands beside the room. At 390x800 and 844x390 the room, the list, the time, the
   bumps and the caption are in view together, in a lunch and in its replay.
+- Once no windings are left, the door can see the cart and the cart is still, serving starts by itself
+  within ten seconds. A line that has stopped just short of straight is pulled straight when the cart
+  has been still for half a second.
 - The tea cart never stops. Your customers slip through its line, but your cart bounces off it.
 - There are six lunches and a random one, and then the banquets. Stars are for finishing, for beating
   a time and for not bumping anything. The six keep your best time and their stars, which may come

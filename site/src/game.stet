@@ -31,6 +31,11 @@ pub const reach = 1500
 // What a fold took off is shown for this long.
 pub const fold_seconds = 2.4
 
+// With the cart at rest and nothing in the way, the line gets this long to shuffle straight. If it
+// has stopped moving it gets far less, but enough for a cart that's only creeping to free it.
+const longest_shuffle: Int = 10 * ticks_per_second
+const longest_stall: Int = ticks_per_second / 2
+
 const serving_ticks = 6
 const full_braking_speed = 1000.0
 
@@ -61,6 +66,8 @@ pub type Game {
   pub readonly folds: List<Fold> = [],
   pub readonly folds_left: Size,
   shaken_until: Int = 0,
+  // How long the cart has been at rest with nothing in the line's way.
+  resting_ticks: Int = 0,
   longest_line: Int,
 }
   // Customers are served in the order of their tickets.
@@ -260,13 +267,20 @@ fn Game.unwind(edit self, push: Vector) {
   }
 
   @clock += 1
-  before = copy @line.windings
+  before = copy @line
   if follow(edit @line, Point.nearest(rolled.position)) { @cart = rolled }
-  for winding in @line.windings.undone_since(before) {
+  for winding in @line.windings.undone_since(before.windings) {
     @undoings.push(Undoing { winding, clock: @clock, ticks: @ticks, place: @cart.position })
   }
 
   if @folds.is_empty() { tighten(edit @line) } else { gather(edit @line) }
+
+  // Where the line will only just clear a table, a corner may have no millimeter to move to.
+  is_resting = @line.end() == before.end() and @line.is_free()
+  @resting_ticks = if is_resting { @resting_ticks + 1 } else { 0 }
+  patience = if @line.points == before.points { longest_stall } else { longest_shuffle }
+  if @resting_ticks >= patience { @line.pull_straight() }
+
   @queue.shuffle(@line.length())
   @phase = if @line.is_straight() {
     :serving

@@ -85,3 +85,13 @@ test "on the edge of a table's shadow, serving starts within ten seconds just if
 
   expect served >= 6 and hidden >= 3
 }
+
+// These times were taken before a line that had stuck was pulled straight. In each drive the line
+// stalls for up to a quarter of a second, until the cart creeps on by another millimeter.
+test "a cart that creeps into sight wins on the same tick as it always has" {
+  (beyond, clock) = each((720.0, 385), (1380.0, 385), (1500.0, 389))
+  (jade, turn) = (rooms.two_tables.tables[0], Turn.counterclockwise)
+  var game = behind(rooms.two_tables, 0, turn, false)
+  for out in [-10.0, 1.0] { game = eased_to(game, by_the_edge(jade, turn, beyond, out)) }
+  expect game.phase == :serving and game.clock == clock
+}
