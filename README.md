@@ -140,8 +140,9 @@ tightening.stet, game.stet).
 - Proved: after the first push, serving starts on the very tick when the line has no corners left
   between the door and the cart. Nobody is served before then, such a line has no windings, and a win
   is never taken back. A lunch that isn't won closes at ten minutes, and no sooner.
-- Only tested: that a line with nothing in its way does lose its last corner, so that the lunch
-  can be won without "Serve now".
+- Proved: nobody is served while the door can't see the cart. Once it can, no windings are left and
+  the cart stays on the same millimeter, serving starts within ten seconds, unless the lunch closes.
+- Only tested: that it usually takes far less, and that a cart that's let go does come to rest.
 
 **Serving now skips only the wait** (line.stet, game.stet).
 - Proved: it wins just when the lunch is under way, a table has been folded, no windings are left, and

@@ -75,8 +75,12 @@ pub type Game {
   // Nobody is served until the line runs straight.
   claim if @queue.served != 0 { @phase.is_won() }
   claim if @phase.is_won() { @line.is_straight() }
+  // So the door can see the cart whenever anyone is served.
+  claim if @phase.is_won() { is_open(@line.tables, door, @line.end()) }
   // After the first push, a straight line is never kept waiting or turned away at closing time.
   claim if @line.is_straight() { @phase is :waiting | :serving | :served }
+  // A cart that rests with nothing in the line's way is served within ten seconds.
+  claim 0 <= @resting_ticks and (@phase.is_won() or @resting_ticks < 600)
   // Serving doesn't end while anyone is left in line.
   claim if @phase == :served { @queue.waiting.is_empty() }
   // A lunch closes after ten minutes on the clock, and no sooner.
@@ -218,6 +222,11 @@ pub fn Game.tick(edit self, push: Vector) {
 
   claim @clock == old @clock + if is_timed { 1 } else { 0 }
 
+  // No tick of rest is left out of the ten seconds, and no other tick is counted.
+  claim if is_timed {
+    @resting_ticks == if rests_in_sight(@line, old @line) { old @resting_ticks + 1 } else { 0 }
+  }
+
   // A win is never taken back, and the line stands still before the first push and after closing.
   claim if old @phase is :serving | :served { @phase is :serving | :served }
   claim if not is_timed and old @phase is :waiting | :closed {
@@ -239,6 +248,12 @@ pub fn Game.tick(edit self, push: Vector) {
   for i, edit diner in @diners { diner.walk(seats[i], @line.tables) }
   if @phase.is_won() { @coast() }
   if @is_timing(push) { @unwind(push) } else if @phase == :serving { @serve() }
+}
+
+spec fn rests_in_sight(later: Line, earlier: Line) -> Bool {
+  later.end() == earlier.end()
+    and later.windings.list.size == 0
+    and is_open(later.tables, door, later.end())
 }
 
 spec fn notes_what_came_undone(later: Game, earlier: Game) -> Bool {
