@@ -2,10 +2,11 @@ import test_tabs {
   BoundingBox, BrowserTab, css, open_blank_tab, open_tab, role, wait, becomes_true,
 }
 import vectors { vec2 }
+import ./floor { Vector }
 import ./lunches { banquets, menu }
 import ./player {
-  cart_position, drawn_line, drive_figure_eight, drive_to, figures, hold, is_inside, listed,
-  open_lunch, open_muted, point_at, wait_for_cart,
+  beside_ginger, cart_position, drawn_line, drive_figure_eight, drive_to, figures, hold, is_inside,
+  listed, open_lunch, open_muted, point_at, wait_for_cart,
 }
 import ./trail { Trail }
 
@@ -176,6 +177,66 @@ test "on a phone held either way, Serve now is in view, and a tap on it wins and
 
   // A tap that comes just after the win mustn't start the next lunch.
   expect not tab.bounding_box("Next lunch").overlaps(button)
+}
+
+// The place that's this share of the way across a box, and down it.
+fn spot_in(box: BoundingBox, across: F64, down: F64) -> Vector {
+  vec2(box.x + box.width * across, box.y + box.height * down)
+}
+
+// Taps whatever is at this place in the window.
+fn tap_at(tab: BrowserTab, spot: Vector) {
+  page = tab.bounding_box(css("main"))
+  tab.finger_down(css("main"), spot.x - page.x, spot.y - page.y)
+  tab.finger_up()
+}
+
+// Stops beside Ginger, and says where the middle of its Fold button is.
+fn ready_to_fold(phone: Phone) -> (BrowserTab, Vector) {
+  tab = touch_beside_ginger(phone)
+  tab.finger_up()
+  wait(1s)
+  (tab, spot_in(tab.bounding_box("Fold Ginger"), 0.5, 0.5))
+}
+
+test "Serve now takes a tap that comes just after the one on Fold, in the same place" {
+  set_time_limit(120s)
+  (tab, thumb) = ready_to_fold(each(phones))
+  (gap, time) = each((100ms, "0:03.6"), (300ms, "0:03.8"), (400ms, "0:03.9"))
+  tap_at(tab, thumb)
+  expect tab.is_visible("Serve now") and figures(tab) == ["0", "0:03.5", "0"]
+  wait(gap)
+  tap_at(tab, thumb)
+  expect tab.is_visible("Watch the replay") and figures(tab)[1] == time
+}
+
+test "in a small window it takes a mouse's click likewise, even the second half of a double click" {
+  set_time_limit(120s)
+  tab = beside_ginger()
+  tab.resize(800, 700)
+  expect figures(tab)[1] == "0:02.5"
+  (gap, time) = each((300ms, "0:02.8"), (0ms, "0:02.5"))
+  if gap == 0ms {
+    tab.double_click("Fold Ginger")
+  } else {
+    tab.click("Fold Ginger")
+    wait(gap)
+    tab.click("Serve now")
+  }
+
+  expect tab.is_visible("Watch the replay") and figures(tab)[1] == time
+}
+
+test "one tap on Fold only folds, even if it's held for a second" {
+  set_time_limit(120s)
+  (tab, _) = ready_to_fold(each(phones))
+  (held, time) = each((0s, "0:07.0"), (1s, "0:08.0"))
+  tab.finger_down("Fold Ginger", 20.0, 20.0)
+  wait(held)
+  tab.finger_up()
+  expect tab.is_visible("Serve now")
+  wait(4s)
+  expect tab.is_visible("Watch the replay") and figures(tab)[1] == time
 }
 
 test "a second finger can serve now while the first one steers, but doesn't just by folding" {
