@@ -91,7 +91,8 @@ following the glow. The six and Chef's Surprise have no folds.
 - A fold that's still left needn't be used first. A second finger can press the button while the
   first one steers.
 - At 390x800 and 844x390 the button is in view with the room. On a small screen it takes the Fold
-  button's place, if no folds are left.
+  button's place, if no folds are left. It takes a press at once, so a double tap on Fold may serve.
+  A single tap only folds, however long it's held.
 
 ## Limits
 

@@ -31,7 +31,14 @@ pub view FoldBar() {
       <button disabled><Icon name={icons.fold_horizontal}/>"Fold a table"</button>
     }
     if play.can_serve_now {
-      <button class="primary" on.click={play.serve_now()} on.pointerdown={serve_if_steering()}>
+      // This may have just taken Fold's place, and a player who's in a hurry taps it at once.
+      // But while steering, a press acts as it goes down, and its click may be left over from Fold.
+      <button
+        class="primary"
+        data-allow-double-press={if controls.grip is none { "" } else { none }}
+        on.click={play.serve_now()}
+        on.pointerdown={serve_if_steering()}
+      >
         <Icon name={icons.fast_forward}/>"Serve now"
       </button>
     }

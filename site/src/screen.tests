@@ -239,6 +239,17 @@ test "one tap on Fold only folds, even if it's held for a second" {
   expect tab.is_visible("Watch the replay") and figures(tab)[1] == time
 }
 
+test "one tap only folds while a mouse steers too, and the next one serves at once" {
+  set_time_limit(120s)
+  (tab, thumb) = ready_to_fold(phones[1])
+  point_at(tab, cart_position(tab))
+  tab.pointer_down()
+  tap_at(tab, thumb)
+  expect tab.is_visible("Serve now")
+  tap_at(tab, thumb)
+  expect tab.is_visible("Watch the replay")
+}
+
 test "a second finger can serve now while the first one steers, but doesn't just by folding" {
   set_time_limit(120s)
   tab = touch_beside_ginger(phones[0])
