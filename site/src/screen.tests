@@ -262,7 +262,30 @@ test "a second finger can serve now while the first one steers, but doesn't just
   expect tab.is_visible("The line runs straight. Dumplings for everyone!")
 }
 
-test "with a fold still left, both buttons are in view on a phone held either way" {
+test "a slow second tap on Watch the replay keeps the lunch, and Next lunch is beside that place" {
+  set_time_limit(120s)
+  phone = each(phones)
+  (tab, thumb) = ready_to_fold(phone)
+  for _ in 0..2 {
+    tap_at(tab, thumb)
+    wait(300ms)
+  }
+
+  wait(1s)
+  watch = tab.bounding_box("Watch the replay")
+  for _ in 0..2 {
+    tap_at(tab, spot_in(watch, 0.75, 0.25))
+    wait(600ms)
+  }
+
+  expect tab.texts(css(".receipt h2")) == ["Nested Baskets"] and tab.count(css(".replay")) == 1
+  expect_in_view(tab, phone)
+  expect not tab.bounding_box("Next lunch").overlaps(watch)
+  tab.tap("Next lunch")
+  expect tab.texts(css(".receipt h2")) == ["Lotus Wrap"]
+}
+
+test "with a fold still left, both buttons are in view, and a late tap on Serve now keeps the lunch" {
   set_time_limit(300s)
   tab = open_lunch("Wedding Feast")
   drive_to(tab, -4200.0, 5500.0)
@@ -277,12 +300,26 @@ test "with a fold still left, both buttons are in view on a phone held either wa
   }
 
   tab.pointer_up()
+  var stood = List<BoundingBox>()
   for phone in phones {
     tab.resize(phone.width, phone.height)
     expect_in_view(tab, phone)
     parts = tab.bounding_boxes(css(".fold-bar > *"))
     expect parts.size == 3 and tab.is_visible("1 fold left") and tab.is_visible("Serve now")
     expect parts.all(part => is_inside(part, tab.bounding_box(css(".caption"))))
+    stood.push(tab.bounding_box("Serve now"))
+  }
+
+  expect becomes_true(10s, () => tab.is_visible("Next lunch"))
+  for i, phone in phones {
+    tab.resize(phone.width, phone.height)
+    expect not tab.bounding_box("Next lunch").overlaps(stood[i])
+    for across in [0.98, 0.5, 0.02] {
+      tap_at(tab, spot_in(stood[i], across, 0.5))
+      wait(600ms)
+      expect tab.texts(css(".receipt h2")) == ["Wedding Feast"] and tab.is_visible("Next lunch")
+      if tab.is_visible("Close the replay") { tab.click("Close the replay") }
+    }
   }
 }
 
