@@ -56,6 +56,9 @@ const phones: List<Phone> = [
   Phone { width: 844, height: 390, least_room: 440.0 },
 ]
 
+const small_phones: List<(Int, Int)> = [(640, 360), (568, 320), (375, 553), (320, 568)]
+const windows = small_phones + [(390, 800), (844, 390), (800, 700), (940, 700), (1366, 768)]
+
 // Fails the test unless the room, the list, the figures and the caption are all in view, and apart.
 fn expect_in_view(tab: BrowserTab, phone: Phone) {
   window = BoundingBox { x: 0.0, y: 0.0, width: F64(phone.width), height: F64(phone.height) }
@@ -285,6 +288,45 @@ test "a slow second tap on Watch the replay keeps the lunch, and Next lunch is b
   expect tab.texts(css(".receipt h2")) == ["Lotus Wrap"]
 }
 
+fn caption_buttons(tab: BrowserTab) -> List<BoundingBox> {
+  tab.bounding_boxes(css(".caption button"))
+}
+
+// From a win, through its replay and back, this fails the test if Next lunch is ever on a place in
+// the window where another of the caption's buttons has stood.
+fn expect_next_lunch_apart(tab: BrowserTab, take stood: List<BoundingBox>) {
+  for step in ["Watch the replay", "", "", "Close the replay", ""] {
+    if tab.is_visible("Watch the replay") { stood.push(tab.bounding_box("Watch the replay")) }
+    next = tab.bounding_box("Next lunch")
+    expect not stood.any(place => place.overlaps(next))
+    if step == "" { wait(1500ms) } else { tab.click(step) }
+  }
+}
+
+test "in any window, Next lunch is never where Fold, Serve now or Watch the replay has stood" {
+  set_time_limit(120s)
+  (width, height) = each(windows)
+  tab = beside_ginger()
+  tab.resize(width, height)
+  var stood = List<BoundingBox>()
+  for key in ["f", "n"] {
+    stood.extend(caption_buttons(tab))
+    tab.press(key)
+  }
+
+  expect_next_lunch_apart(tab, stood)
+}
+
+test "in a lunch with no folds too, Next lunch is never where Watch the replay has stood" {
+  set_time_limit(300s)
+  tab = open_muted()
+  drive_figure_eight(tab)
+  for (width, height) in windows {
+    tab.resize(width, height)
+    expect_next_lunch_apart(tab, [])
+  }
+}
+
 test "with a fold still left, both buttons are in view, and a late tap on Serve now keeps the lunch" {
   set_time_limit(300s)
   tab = open_lunch("Wedding Feast")
@@ -310,6 +352,12 @@ test "with a fold still left, both buttons are in view, and a late tap on Serve 
     stood.push(tab.bounding_box("Serve now"))
   }
 
+  var all_stood = List<List<BoundingBox>>()
+  for (width, height) in windows {
+    tab.resize(width, height)
+    all_stood.push(caption_buttons(tab))
+  }
+
   expect becomes_true(10s, () => tab.is_visible("Next lunch"))
   for i, phone in phones {
     tab.resize(phone.width, phone.height)
@@ -320,6 +368,11 @@ test "with a fold still left, both buttons are in view, and a late tap on Serve 
       expect tab.texts(css(".receipt h2")) == ["Wedding Feast"] and tab.is_visible("Next lunch")
       if tab.is_visible("Close the replay") { tab.click("Close the replay") }
     }
+  }
+
+  for i, (width, height) in windows {
+    tab.resize(width, height)
+    expect_next_lunch_apart(tab, all_stood[i])
   }
 }
 
