@@ -42,6 +42,8 @@ tried only in Chromium.
   When the line is too short for its customers, the last of them wait in the street.
 - The replay runs at 2.5 times the game's speed, and at 0.6 times within 0.6 seconds of an undoing or
   a fold.
+- "Next lunch" has the right end of the caption, where no other button ever goes. So it never appears
+  on any part of where Fold, "Serve now" or "Watch the replay" has just stood.
 - The help pauses a lunch or a replay, and either stays paused when the help closes. A replay never
   moves while the help is open, and afterwards P or its play button carries on from where it was.
   Leaving the window pauses either one too.

@@ -18,7 +18,11 @@ h1 small { display: block; font: italic 1.1rem / 1.5 var(--font-heading); color:
 aside { grid-area: aside; display: flex; flex-direction: column; gap: 1rem; margin-top: 0.75rem }
 .room { grid-area: room }
 
+/* Next lunch throws the replay away. So it has the right end of the caption, where no other button
+   ever goes, and neither a late tap nor a scroll can bring the two together. */
 .caption {
+  --next-width: min(8rem, 35cqw);
+  container: caption / inline-size;
   grid-area: caption;
   align-self: start;
   display: flex;
@@ -33,7 +37,19 @@ aside { grid-area: aside; display: flex; flex-direction: column; gap: 1rem; marg
 .caption p { margin: 0; max-width: none; text-align: center; font: 1.2rem / 1.25 var(--font-heading) }
 
 /* This keeps the buttons still while the words change. */
-.caption p:not(:only-child) { flex: 1 1 18rem; text-align: start }
+.caption p:not(:only-child) { flex: 1 1 11rem; text-align: start }
+
+/* Here the words have a row to themselves. */
+@container caption (width < 38rem) {
+  .caption p:not(:only-child) { flex-basis: 100% }
+  .caption button { padding: 0 0.5rem; line-height: 1.1; white-space: normal }
+  .caption .primary { max-width: calc(100% - var(--next-width) - 0.8rem) }
+  .next { order: 2; width: var(--next-width); margin-left: auto }
+
+  /* The count of folds goes below the buttons, or takes Watch the replay's place. */
+  .caption > :global(.fold-bar):has(~ .next) { order: 1 }
+  .caption > :global(.fold-bar):has(~ .primary) { order: 3; flex-basis: 100% }
+}
 
 /* This is the window in which menu_board.css closes up the menu's rows. On a touch screen the text
    would be larger, and push the last of them out of view. */

@@ -76,7 +76,9 @@ view Caption() {
           <Icon name={icons.clapperboard}/>"Watch the replay"
         </button>
       }
-      <button on.click={play.start_next()}>"Next lunch"<Icon name={icons.arrow_right}/></button>
+      <button class="next" on.click={play.start_next()}>
+        "Next lunch"<Icon name={icons.arrow_right}/>
+      </button>
     }
   </div>
 }

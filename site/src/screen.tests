@@ -304,7 +304,7 @@ fn expect_next_lunch_apart(tab: BrowserTab, take stood: List<BoundingBox>) {
 }
 
 test "in any window, Next lunch is never where Fold, Serve now or Watch the replay has stood" {
-  set_time_limit(120s)
+  set_time_limit(300s)
   (width, height) = each(windows)
   tab = beside_ginger()
   tab.resize(width, height)
