@@ -1,8 +1,8 @@
 import test_tabs { becomes_true, css, open_tab, wait }
 import vectors { vec2 }
 import ./player {
-  cart_position, customers_in_turn, drawn_line, figures, hold, open_muted, point_at, position_of,
-  unwind,
+  cart_position, customers_in_turn, drawn_line, figures, hold, leave_the_page, open_lunch,
+  open_muted, point_at, position_of, unwind,
 }
 
 with test_tabs
@@ -170,6 +170,25 @@ test "leaving the tab pauses the game, and lets go of the keys" {
   tab.click("Resume")
   wait(2s)
   expect cart_position(tab).x > -2000.0
+}
+
+test "going to another page and coming Back pauses the lunch, and lets go of the key" {
+  set_time_limit(120s)
+  tab = open_lunch("Cloverleaf")
+  tab.key_down("right")
+  wait(500ms)
+  left_at = cart_position(tab)
+  leave_the_page(tab, () => tab.key_up("right"))
+  wait(2s)
+  expect figures(tab) == ["5", "0:00.5", "0"] and tab.is_visible("Paused")
+  expect cart_position(tab) == left_at
+
+  tab.press("p")
+  wait(2s)
+  stopped = cart_position(tab)
+  wait(1s)
+  expect cart_position(tab) == stopped and 0.0 < stopped.x - left_at.x < 1200.0
+  expect figures(tab)[1] is "0:03.4" | "0:03.5"
 }
 
 test "random clicks and reloads break nothing" {

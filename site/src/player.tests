@@ -67,6 +67,15 @@ pub fn point_at(tab: BrowserTab, place: Vector) {
   tab.point_at(role(:img, "The dining room"), place.x, place.y)
 }
 
+// Goes to another page, does something there, and comes Back to the page as the browser kept it.
+pub fn leave_the_page(tab: BrowserTab, meanwhile: fn()) {
+  // The simulated browser would load the page afresh, and a measurement moves the test to Chromium.
+  _ = tab.bounding_box(css("main"))
+  tab.visit("/?elsewhere")
+  meanwhile()
+  tab.back()
+}
+
 pub fn open_lunch(title: Str) -> BrowserTab {
   tab = open_muted()
   tab.set_frame_rate(10)

@@ -3,7 +3,8 @@ import vectors { vec2 }
 import ./floor { Vector }
 import ./player {
   beside_ginger, cart_position, customers_in_turn, drawn_line, drive_figure_eight, drive_to,
-  figures, hold, open_lunch, open_muted, position_of, spelled_tags, unwind, unwind_watching,
+  figures, hold, leave_the_page, open_lunch, open_muted, position_of, spelled_tags, unwind,
+  unwind_watching,
 }
 
 with test_tabs
@@ -222,6 +223,21 @@ test "leaving the window pauses the replay, which stays paused until it's played
   tab.click("Play the replay")
   wait(300ms)
   expect paused_at < replay_clock(tab) <= paused_at + 45
+}
+
+test "going to another page and coming Back pauses the replay, and P carries on from there" {
+  set_time_limit(120s)
+  tab = open_muted()
+  drive_figure_eight(tab)
+  tab.click("Watch the replay")
+  wait(1s)
+  left_at = replay_clock(tab)
+  leave_the_page(tab, () => {})
+  wait(2s)
+  expect left_at > 0 and replay_clock(tab) == left_at
+  tab.press("p")
+  wait(300ms)
+  expect left_at < replay_clock(tab) <= left_at + 45
 }
 
 type Motion = playing | sent_to_an_undoing | paused | dragged
