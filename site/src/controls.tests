@@ -1,5 +1,7 @@
 import test_tabs { BrowserTab, css, role, wait }
-import ./player { cart_position, corners_of, figures, hold, open_muted, point_at, unwind }
+import ./player {
+  cart_position, corners_of, figures, hold, leave_the_page, open_muted, point_at, unwind,
+}
 
 with test_tabs
 
@@ -134,6 +136,43 @@ test "however play is halted, a key that's still down does nothing until it's pr
   tab.key_up(key)
   hold(tab, key, 400ms)
   expect cart_position(tab) != place
+}
+
+type Absence = another_tab | another_page
+type Hand = key | mouse | finger
+
+test "however the player leaves, the lunch waits, and whatever was pushing the cart lets go" {
+  set_time_limit(120s)
+  (absence, hand) = (each(Absence.all), each(Hand.all))
+  tab = open_muted()
+  tab.set_frame_rate(10)
+  wait(200ms)
+  match hand {
+    :key => tab.key_down("left")
+    :mouse => {
+      point_at(tab, vec2(-5500.0, 1300.0))
+      tab.pointer_down()
+    }
+    :finger => touch(tab, vec2(-5500.0, 1300.0))
+  }
+
+  wait(300ms)
+  left = (figures(tab), cart_position(tab))
+  match absence {
+    :another_tab => {
+      tab.hide()
+      tab.show()
+    }
+    :another_page => leave_the_page(tab, () => {})
+  }
+
+  wait(1s)
+  expect tab.is_visible("Paused") and (figures(tab), cart_position(tab)) == left
+
+  // The page has heard nothing lift, and yet the cart only coasts.
+  tab.press("p")
+  wait(2s)
+  expect left.1.x > cart_position(tab).x > -2500.0 and tab.count(css(".tug")) == 0
 }
 
 test "a key's repeats don't interrupt its push" {
