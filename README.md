@@ -46,7 +46,8 @@ tried only in Chromium.
   on any part of where Fold, "Serve now" or "Watch the replay" has just stood.
 - The help pauses a lunch or a replay, and either stays paused when the help closes. A replay never
   moves while the help is open, and afterwards P or its play button carries on from where it was.
-  Leaving the window pauses either one too.
+- Leaving the window or the page pauses a lunch or a replay too, and lets go of every key and finger.
+  If Back loads the page afresh, it starts as usual.
 - At 1366x768 the whole menu is in view, whichever lunch is being played.
 - There's no sound until a key has been pressed, or a click or touch has been made, since browsers
   don't allow it. A touch counts only when the finger lifts.

@@ -107,10 +107,11 @@ fn save_score() {
   @saved.change(it => it.record(title, score))
 }
 
-// A key that's let go in another window is never reported, so leaving lets go of everything.
+// A key that's let go in another window is never reported, so leaving lets go of everything. A page
+// that's hidden, or kept for Back, may get no blur.
 task pause_when_left {
   loop {
-    await Window.wait_for(["blur"])
+    await Window.wait_for(["blur", "pagehide", "visibilitychange"])
     pause()
     replay.pause()
   }
