@@ -49,20 +49,26 @@ test "the room is drawn where the pointer takes it to be, upright or on its side
   expect ((cart.y + cart.height / 2.0 - room.y) / room.height).is_near(down, 0.005)
 }
 
-data Phone { width: Int, height: Int, least_room: F64 }
+data Phone { width: Int, height: Int, least_room: F64, fits_caption: Bool = true }
 
 const phones: List<Phone> = [
   Phone { width: 390, height: 800, least_room: 370.8 },
   Phone { width: 844, height: 390, least_room: 440.0 },
 ]
 
-const small_phones: List<(Int, Int)> = [(640, 360), (568, 320), (375, 553), (320, 568)]
-const windows = small_phones + [(390, 800), (844, 390), (800, 700), (940, 700), (1366, 768)]
+const small_phones: List<Phone> = [(640, 360), (568, 320), (375, 553), (320, 568)].map(
+  ((width, height)) => Phone { width, height, least_room: 240.0, fits_caption: false }
+)
+
+const windows = (small_phones + phones).map(phone => (phone.width, phone.height))
+  + [(800, 700), (940, 700), (1366, 768)]
 
 // Fails the test unless the room, the list, the figures and the caption are all in view, and apart.
+// Where the caption needn't fit, its buttons still must.
 fn expect_in_view(tab: BrowserTab, phone: Phone) {
   window = BoundingBox { x: 0.0, y: 0.0, width: F64(phone.width), height: F64(phone.height) }
-  parts = tab.bounding_boxes(css(".stage, .rail, .figures dt, .figures dd, .caption > *"))
+  caption = if phone.fits_caption { ".caption > *" } else { ".caption button" }
+  parts = tab.bounding_boxes(css(".stage, .rail, .figures dt, .figures dd, {caption}"))
   expect parts.size >= 9
   for i, part in parts {
     expect is_inside(part, window) and not parts[..i].any(other => other.overlaps(part))
@@ -263,6 +269,22 @@ test "a second finger can serve now while the first one steers, but doesn't just
   }
 
   expect tab.is_visible("The line runs straight. Dumplings for everyone!")
+}
+
+test "on a smaller phone, Nested Baskets is won by touch with no scrolling" {
+  set_time_limit(120s)
+  phone = each(small_phones)
+  (tab, _) = ready_to_fold(phone)
+  for button in ["Fold Ginger", "Serve now"] {
+    expect_in_view(tab, phone)
+    place = tab.bounding_box(button)
+    expect place.height >= 44.0
+    tap_at(tab, spot_in(place, 0.5, 0.5))
+    wait(500ms)
+  }
+
+  expect tab.is_visible("Watch the replay")
+  expect_in_view(tab, phone)
 }
 
 test "a slow second tap on Watch the replay keeps the lunch, and Next lunch is beside that place" {
