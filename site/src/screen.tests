@@ -287,6 +287,23 @@ test "on a smaller phone, Nested Baskets is won by touch with no scrolling" {
   expect_in_view(tab, phone)
 }
 
+// These are on both sides of each size at which the style sheets change the layout.
+test "from the smallest phones up, a banquet's button is in view with the room" {
+  set_time_limit(300s)
+  (tab, _) = ready_to_fold(phones[0])
+  for key in ["f", "n"] {
+    for width in [320, 359, 360, 500, 568, 659, 660, 700, 701, 900, 901, 1366] {
+      for height in [320, 500, 501, 553, 640, 800] {
+        if width < 568 and height < 553 { continue }
+        tab.resize(width, height)
+        expect_in_view(tab, Phone { width, height, least_room: 240.0, fits_caption: false })
+      }
+    }
+
+    tab.press(key)
+  }
+}
+
 test "a slow second tap on Watch the replay keeps the lunch, and Next lunch is beside that place" {
   set_time_limit(120s)
   phone = each(phones)
@@ -365,9 +382,10 @@ test "with a fold still left, both buttons are in view, and a late tap on Serve 
 
   tab.pointer_up()
   var stood = List<BoundingBox>()
-  for phone in phones {
+  for phone in phones + small_phones {
     tab.resize(phone.width, phone.height)
     expect_in_view(tab, phone)
+    expect caption_buttons(tab).all(button => button.height >= 44.0)
     parts = tab.bounding_boxes(css(".fold-bar > *"))
     expect parts.size == 3 and tab.is_visible("1 fold left") and tab.is_visible("Serve now")
     expect parts.all(part => is_inside(part, tab.bounding_box(css(".caption"))))
@@ -381,7 +399,7 @@ test "with a fold still left, both buttons are in view, and a late tap on Serve 
   }
 
   expect becomes_true(10s, () => tab.is_visible("Next lunch"))
-  for i, phone in phones {
+  for i, phone in phones + small_phones {
     tab.resize(phone.width, phone.height)
     expect not tab.bounding_box("Next lunch").overlaps(stood[i])
     for across in [0.98, 0.5, 0.02] {
