@@ -31,6 +31,9 @@ tried only in Chromium.
 - On a small screen the time and the bumps move up beside the title, and on a phone that's on its side
   everything else stands beside the room. At 390x800 and 844x390 the room, the list, the time, the
   bumps and the caption are in view together, in a lunch and in its replay.
+- The smallest windows that work are 568x320 on its side, and 320x553 upright. From those up, the whole
+  room, the list, the time and whichever of Fold and "Serve now" can be pressed are in view together.
+  The room shrinks to make that so, and the caption may take a scroll.
 - Once no windings are left, the door can see the cart and the cart is still, serving starts by itself
   within ten seconds. A line that has stopped just short of straight is pulled straight when the cart
   has been still for half a second.
@@ -93,9 +96,8 @@ following the glow. The six and Chef's Surprise have no folds.
   is forgotten.
 - A fold that's still left needn't be used first. A second finger can press the button while the
   first one steers.
-- At 390x800 and 844x390 the button is in view with the room. On a small screen it takes the Fold
-  button's place, if no folds are left. It takes a press at once, so a double tap on Fold may serve.
-  A single tap only folds, however long it's held.
+- On a small screen the button takes the Fold button's place, if no folds are left. It can be pressed
+  at once, so a double tap on Fold may serve. A single tap only folds, however long it's held.
 
 ## Limits
 

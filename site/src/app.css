@@ -19,9 +19,11 @@ aside { grid-area: aside; display: flex; flex-direction: column; gap: 1rem; marg
 .room { grid-area: room }
 
 /* Next lunch throws the replay away. So it has the right end of the caption, where no other button
-   ever goes, and neither a late tap nor a scroll can bring the two together. */
+   ever goes, and neither a late tap nor a scroll can bring the two together. It has a margin too,
+   since a browser gives a tap that only just misses to the nearest button. */
 .caption {
   --next-width: min(8rem, 35cqw);
+  --next-place: calc(var(--next-width) + 1.125rem);
   container: caption / inline-size;
   grid-area: caption;
   align-self: start;
@@ -38,12 +40,13 @@ aside { grid-area: aside; display: flex; flex-direction: column; gap: 1rem; marg
 
 /* This keeps the buttons still while the words change. */
 .caption p:not(:only-child) { flex: 1 1 11rem; text-align: start }
+.next { margin-left: 0.375rem }
 
 /* Here the words have a row to themselves. */
 @container caption (width < 38rem) {
   .caption p:not(:only-child) { flex-basis: 100% }
   .caption button { padding: 0 0.5rem; line-height: 1.1; white-space: normal }
-  .caption .primary { max-width: calc(100% - var(--next-width) - 0.8rem) }
+  .caption .primary { max-width: calc(100% - var(--next-place)) }
   .next { order: 2; width: var(--next-width); margin-left: auto }
 
   /* The count of folds goes below the buttons, or takes Watch the replay's place. */
@@ -60,6 +63,9 @@ aside { grid-area: aside; display: flex; flex-direction: column; gap: 1rem; marg
 /* This is the screen on which screen.stet moves the figures up to the masthead. */
 @media (max-width: 900px), (max-height: 500px) {
   main {
+    /* This leaves the masthead, the list and a row of buttons in view with the room. */
+    --room-height: calc(100svh - 9.5rem);
+    --room-width: max(24rem, var(--room-height) * 13440 / 9300);
     grid-template: "header" auto "room" auto "caption" auto "aside" 1fr / minmax(0, var(--room-width));
     padding: 0.4rem 0.6rem 2rem;
   }
@@ -91,15 +97,44 @@ aside { grid-area: aside; display: flex; flex-direction: column; gap: 1rem; marg
   .room { position: sticky; top: 0.4rem; align-self: start }
 }
 
+/* On a narrower one the list wouldn't fit above the room, so it goes right across. */
+@media (min-width: 560px) and (max-width: 659px) and (max-height: 500px) {
+  main {
+    --room-width: calc((100svh - 6.25rem) * 13440 / 9300);
+    grid-template:
+      "header header" auto "rail rail" auto "caption room" auto "aside room" 1fr
+      / minmax(14.5rem, 1fr) minmax(0, var(--room-width));
+    column-gap: 0.75rem;
+    padding-block: 0.4rem 0.3rem;
+  }
+
+  .room { display: contents }
+  .room > :global(.rail) { grid-area: rail }
+  .room > :global(.stage) { grid-area: room; position: sticky; top: 0.4rem; align-self: start }
+}
+
+/* Where only one row may fit below the room, a win's buttons have it. Watch the replay takes the
+   focus, which would otherwise scroll the page under the player's finger. */
+@media (max-width: 359px), (max-width: 900px) and (min-height: 501px) and (min-aspect-ratio: 13 / 25) {
+  @container caption (width < 38rem) {
+    .caption p { order: 3 }
+  }
+}
+
 /* Here the masthead is too narrow for the figures to go beside the title. */
 @media (max-width: 359px), (min-width: 660px) and (max-height: 500px) {
   header { flex-wrap: wrap }
   header > :global(.figures) { order: 1; width: 100% }
 }
 
+/* On a phone that's upright, that second row comes out of the room's height. */
+@media (max-width: 359px) {
+  main { --room-height: calc(100svh - 12.25rem) }
+}
+
 /* This is the screen on which screen.stet turns the room on its side. */
 @media (max-width: 700px) and (orientation: portrait) {
   /* The list of windings needs the screen's whole width, even if the room is narrower. */
   main { --room-width: 100% }
-  .room > :global(.stage) { max-width: max(19rem, (100svh - 9.5rem) * 9300 / 13440); margin-inline: auto }
+  .room > :global(.stage) { max-width: calc(var(--room-height) * 9300 / 13440); margin-inline: auto }
 }

@@ -11,10 +11,10 @@ button { width: 9rem; min-height: 2.75rem; white-space: nowrap }
     flex-basis: 100%;
     justify-content: start;
     column-gap: 0.4rem;
-    padding-right: calc(var(--next-width) + 0.4rem);
+    padding-right: var(--next-place);
   }
 
   .folds-left:has(+ button) { position: absolute; right: 0; width: var(--next-width); text-align: center }
-  button { flex: 1 1 5.5rem; max-width: 12rem; padding: 0 0.25rem; line-height: 1.1; white-space: normal }
+  button { flex: auto; width: 5.25rem; max-width: 12rem; padding: 0 0.25rem; line-height: 1.1; white-space: normal }
   .fold-bar:has(button + button) :global(svg) { display: none }
 }

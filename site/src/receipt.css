@@ -31,8 +31,8 @@ dd { margin: 0; font-size: 1.5rem; font-weight: 700; line-height: 1.2; font-vari
 .slip dt { font-size: 0.625rem; line-height: 1.3; letter-spacing: 0 }
 .slip dd { font-size: 1.125rem; color: #3a2218 }
 
-.buttons { display: grid; grid-template-columns: 1fr 1fr; gap: 0.4rem }
-button { background: #eddcb9 }
+.buttons { display: flex; flex-wrap: wrap; gap: 0.4rem }
+button { flex: 1; white-space: nowrap; background: #eddcb9 }
 button:not(:disabled):hover { background: #e4cd9f }
 
 ul { margin: 0; padding: 0; list-style: none }

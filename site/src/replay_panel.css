@@ -5,7 +5,8 @@ input { flex: 1; min-width: 0 }
 
 ol {
   display: grid;
-  grid-template-columns: 1fr 1fr;
+  /* There are two columns, or one beside the room on a small phone. */
+  grid-template-columns: repeat(auto-fill, minmax(max(8.5rem, 40%), 1fr));
   max-height: 13rem;
   margin: 0;
   padding: 0;
@@ -18,6 +19,7 @@ li.done { opacity: 1 }
 
 /* This also puts each of a fold's pairs on a row of its own. */
 li.folded-away { grid-column: 1 / -1 }
+li.folded-away button { flex-wrap: wrap }
 
 li button { display: flex; align-items: center; justify-content: start; gap: 0.35rem; width: 100%; padding: 0.25rem; border-radius: 1.25rem }
 li button:hover { background: #ffffff18 }

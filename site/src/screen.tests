@@ -332,12 +332,14 @@ fn caption_buttons(tab: BrowserTab) -> List<BoundingBox> {
 }
 
 // From a win, through its replay and back, this fails the test if Next lunch is ever on a place in
-// the window where another of the caption's buttons has stood.
+// the window where another of the caption's buttons has stood. Nor may it be within 16 pixels of
+// one, since a browser gives a tap that only just misses to the nearest button.
 fn expect_next_lunch_apart(tab: BrowserTab, take stood: List<BoundingBox>) {
   for step in ["Watch the replay", "", "", "Close the replay", ""] {
     if tab.is_visible("Watch the replay") { stood.push(tab.bounding_box("Watch the replay")) }
-    next = tab.bounding_box("Next lunch")
-    expect not stood.any(place => place.overlaps(next))
+    BoundingBox { x, y, width, height } = tab.bounding_box("Next lunch")
+    near = BoundingBox { x: x - 16.0, y: y - 16.0, width: width + 32.0, height: height + 32.0 }
+    expect not stood.any(place => place.overlaps(near))
     if step == "" { wait(1500ms) } else { tab.click(step) }
   }
 }
