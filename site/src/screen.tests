@@ -358,6 +358,25 @@ test "in any window, Next lunch is never where Fold, Serve now or Watch the repl
   expect_next_lunch_apart(tab, stood)
 }
 
+test "in any window, the page stays put when the replay opens, so a second tap can't lose it" {
+  set_time_limit(300s)
+  tab = beside_ginger()
+  tab.press("f")
+  tab.press("n")
+  for (width, height) in windows {
+    tab.resize(width, height)
+    (room, watch) = (tab.bounding_box(css(".stage")), tab.bounding_box("Watch the replay"))
+    for _ in 0..2 {
+      wait(600ms)
+      tap_at(tab, spot_in(watch, 0.9, 0.9))
+    }
+
+    expect tab.count(css(".replay")) == 1 and tab.bounding_box(css(".stage")) == room
+    tab.click("Close the replay")
+    tab.scroll_by(css(".caption"), 0.0, -2000.0)
+  }
+}
+
 test "in a lunch with no folds too, Next lunch is never where Watch the replay has stood" {
   set_time_limit(300s)
   tab = open_muted()
