@@ -47,6 +47,7 @@ tried only in Chromium.
   a fold.
 - "Next lunch" has the right end of the caption, where no other button ever goes. So it never appears
   on any part of where Fold, "Serve now" or "Watch the replay" has just stood.
+- Opening the replay leaves the room in view. In a low window, its controls may take a scroll.
 - The help pauses a lunch or a replay, and either stays paused when the help closes. A replay never
   moves while the help is open, and afterwards P or its play button carries on from where it was.
 - Leaving the window or the page pauses a lunch or a replay too, and lets go of every key and finger.

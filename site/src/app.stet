@@ -64,6 +64,14 @@ view Masthead() {
   </header>
 }
 
+fn watch_replay() {
+  replay.play_from(0)
+
+  // Its play button takes the focus. In a low window that would scroll the room away, and could
+  // bring Start over under the player's finger.
+  Window.scroll("html", 0, 0)
+}
+
 view Caption() {
   <div class="caption">
     if play.lunch.folds > 0 { <FoldBar/> }
@@ -72,7 +80,7 @@ view Caption() {
     </p>
     if play.current.phase.is_won() {
       if not replay.is_open {
-        <button class="primary" autofocus on.click={replay.play_from(0)}>
+        <button class="primary" autofocus on.click={watch_replay()}>
           <Icon name={icons.clapperboard}/>"Watch the replay"
         </button>
       }
