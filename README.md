@@ -31,9 +31,9 @@ tried only in Chromium.
 - On a small screen the time and the bumps move up beside the title, and on a phone that's on its side
   everything else stands beside the room. At 390x800 and 844x390 the room, the list, the time, the
   bumps and the caption are in view together, in a lunch and in its replay.
-- The smallest windows that work are 568x320 on its side, and 320x553 upright. From those up, the whole
-  room, the list, the time and whichever of Fold and "Serve now" can be pressed are in view together.
-  The room shrinks to make that so, and the caption may take a scroll.
+- The smallest windows that work are 568x320, and 320x553 upright. From those up, the whole room, the
+  list, the time and whichever of Fold and "Serve now" can be pressed are in view together. The room
+  shrinks to make that so, and the caption may take a scroll.
 - Once no windings are left, the door can see the cart and the cart is still, serving starts by itself
   within ten seconds. A line that has stopped just short of straight is pulled straight when the cart
   has been still for half a second.
@@ -189,7 +189,9 @@ The rest is only tested:
 - From the pixels of screenshots: that the five tables differ in color, that each stripe and each tag
   has its table's, that the arrows, the glow, the ring and a folded table's mark can be seen, that
   nothing covers "Undone!", and which strand is on top at the few crossings where nobody stands.
-- What's in view on a phone and at 1366x768, and which names the list shortens.
+- What's in view on six phones and at 1366x768, that a banquet's button is in view in sixty windows,
+  where "Next lunch" stands in nine, and which names the list shortens.
+- That leaving the window or the page pauses, and lets go of a key, the mouse or a finger.
 - That a replay stands still behind the help, and that the same pushes and folds give the same times
   as they always have, and in the six lunches the same bumps.
 

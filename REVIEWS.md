@@ -1,5 +1,8 @@
 # Reviews
 
+Five of the points below have since been fixed: both bugs, "Next lunch" moving under a late tap, coming
+Back from another page, and the buttons on a smaller phone. The others stand.
+
 ## 2027-01-09, at faa8417
 
 ### Bug
