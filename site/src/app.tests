@@ -116,6 +116,7 @@ test "a cart that comes to rest just out from behind Jade is served, and so it i
   expect tab.is_visible("The line runs straight. Dumplings for everyone!")
   expect tab.count(css(".met")) == 3
   won = figures(tab)
+  expect won[1] == "0:11.9"
   for _ in 0..4 {
     _ = customers_in_turn(tab, 33)
     wait(1s)
@@ -123,6 +124,7 @@ test "a cart that comes to rest just out from behind Jade is served, and so it i
 
   expect tab.is_visible("All 33 customers were served, in the order that they came.")
   tab.click("Watch the replay")
+  expect tab.attribute("Replay time", "max") == "716"
   expect becomes_true(15s, () => tab.is_visible("And the line runs straight."))
   expect figures(tab) == won and tab.is_visible("Play the replay")
 }

@@ -1,6 +1,7 @@
 import test_tabs { BrowserTab, css, role, wait }
 import ./player {
-  cart_position, corners_of, figures, hold, leave_the_page, open_muted, point_at, unwind,
+  cart_position, corners_of, figures, hold, leave_the_page, open_lunch, open_muted, point_at,
+  unwind,
 }
 
 with test_tabs
@@ -28,6 +29,29 @@ test "W, A, S and D push just as the arrow keys do" {
   tab.click("Start over")
   hold(tab, letter, 400ms)
   expect cart_position(tab) == by_arrow and by_arrow != start
+}
+
+test "opposite keys cancel out, and the clock waits until one of them is let go" {
+  tab = open_lunch("Figure Eight")
+  tab.key_down("left")
+  hold(tab, "right", 1s)
+  expect figures(tab)[1] == "0:00.0" and cart_position(tab) == start
+  wait(500ms)
+  expect figures(tab)[1] == "0:00.5"
+  expect cart_position(tab).x < start.x and cart_position(tab).y == start.y
+}
+
+test "a held key outranks a held pointer, which takes over when the key is let go" {
+  set_time_limit(120s)
+  tab = open_lunch("Figure Eight")
+  tab.key_down("down")
+  point_at(tab, vec2(-5000.0, 1300.0))
+  tab.pointer_down()
+  wait(500ms)
+  expect cart_position(tab).x == start.x and cart_position(tab).y > start.y
+  tab.key_up("down")
+  wait(5s)
+  expect (cart_position(tab) - vec2(-5000.0, 1300.0)).length() < 100.0
 }
 
 test "a key that's pressed with Control, Alt or Command is left to the browser" {

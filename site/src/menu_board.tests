@@ -1,5 +1,7 @@
 import test_tabs { css, open_tab, wait }
-import ./player { figures, hold, listed, open_lunch, open_muted, unwind, win_wedding_feast }
+import ./player {
+  drive_figure_eight, figures, hold, listed, open_lunch, open_muted, unwind, win_wedding_feast,
+}
 
 with test_tabs
 
@@ -26,6 +28,28 @@ test "a win earns the stars that it should, which outlast a reload" {
   tab.reload()
   expect tab.texts(css("nav small")) == [time] and tab.count(css("nav .earned")) == 2
   expect tab.attribute(css("nav button:first-of-type .stars"), "aria-label") == "2 stars"
+}
+
+test "a slower win with no bumps keeps the saved time, and adds its star" {
+  set_time_limit(120s)
+  tab = open_muted()
+  tab.store(:local, "scores", `{"best":{"Figure Eight":{"ticks":466,"bumps":1}}}`)
+  expect tab.count(css("nav .earned")) == 2
+  drive_figure_eight(tab)
+  expect figures(tab) == ["0", "0:10.2", "0"]
+  expect tab.texts(css("nav button:has(small)")) == ["Figure Eight 0:07.7"]
+  expect tab.count(css("nav button:first-of-type .earned")) == 3
+}
+
+test "a Chef's Surprise earns stars on the receipt, and its score is stored but not on the menu" {
+  set_time_limit(120s)
+  tab = open_lunch("Chef's Surprise")
+  unwind(tab)
+  expect tab.texts(css(".met")).has("Earned: Straighten the line")
+  expect tab.texts(css(".receipt li:has(.earned)")) == tab.texts(css(".met"))
+  expect tab.count(css("nav small, nav .earned")) == 0
+  expect tab.stored(:local, "scores") is some(scores)
+    and scores.starts_with(`{"best":{"Chef's Surprise":{"ticks":`)
 }
 
 test "a surprise stays the same when it's started over, and changes when it's ordered again" {

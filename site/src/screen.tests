@@ -35,6 +35,24 @@ test "when the room is on its side, the left key pushes toward the door's wall" 
   expect cart_position(tab).x == -1300.0 and cart_position(tab).y < 1200.0
 }
 
+test "turning a phone in the middle of a lunch turns the keys with the room, and pauses nothing" {
+  set_time_limit(120s)
+  tab = open_lunch("Figure Eight")
+  tab.resize(390, 800)
+  start = cart_position(tab)
+  hold(tab, "down", 300ms)
+  wait(2s)
+  turned_at = cart_position(tab)
+  expect turned_at.x < start.x and turned_at.y == start.y
+
+  tab.resize(844, 390)
+  hold(tab, "down", 300ms)
+  wait(2s)
+  expect cart_position(tab).x == turned_at.x and cart_position(tab).y > turned_at.y
+  expect not tab.is_visible("Paused") and figures(tab)[1] == "0:04.6"
+  expect listed(tab) == "+Jade -Chili"
+}
+
 test "the room is drawn where the pointer takes it to be, upright or on its side" {
   set_time_limit(120s)
 
