@@ -207,7 +207,7 @@ It's all in site/src, apart from site/tools/read_screenshots.mjs, which reads pi
 | The line | windings, floor, stripes, line, tightening and queue, with the longer proofs in lemmas/ |
 | The rest of the rules | cart, tea, diners, trail, rooms, lunches, game, recording, losses, scores and frames |
 | The page's state | play, replay, controls, commands, screen, sound and speaker |
-| The views | app, stage, rail, fold_bar, receipt, menu_board, replay_panel, help, wording and drawing/ |
+| The views | app, stage, rail, caption, receipt, menu_board, replay_panel, help, wording and drawing/ |
 
 The page uses Stet's look, icons, dialog, shortcuts and tooltips. The menu isn't widgets/tabs, whose
 arrow keys would change the lunch while you steer. An undoing or a fold isn't announced by

@@ -1,11 +1,10 @@
 import icons { Icon }
 import widgets/tooltips
+import ./caption { Caption }
 import ./commands
 import ./controls
-import ./fold_bar { FoldBar }
 import ./help { Help }
 import ./menu_board { MenuBoard }
-import ./play
 import ./rail { Rail }
 import ./receipt { Figures, Receipt }
 import ./replay
@@ -14,7 +13,6 @@ import ./screen
 import ./sound
 import ./speaker { Speaker, WebAudio }
 import ./stage { Stage }
-import ./wording { advice, commentary }
 
 with Speaker = WebAudio {}
 
@@ -62,31 +60,4 @@ view Masthead() {
       <Icon name={icons.circle_question_mark}/>
     </button>
   </header>
-}
-
-fn watch_replay() {
-  replay.play_from(0)
-
-  // Its play button takes the focus. In a low window that would scroll the room away, and could
-  // bring Start over under the player's finger.
-  Window.scroll("html", 0, 0)
-}
-
-view Caption() {
-  <div class="caption">
-    if play.lunch.folds > 0 { <FoldBar/> }
-    <p role="status">
-      {if replay.is_open { commentary(replay.shown) } else { advice(play.current) }}
-    </p>
-    if play.current.phase.is_won() {
-      if not replay.is_open {
-        <button class="primary" autofocus on.click={watch_replay()}>
-          <Icon name={icons.clapperboard}/>"Watch the replay"
-        </button>
-      }
-      <button class="next" on.click={play.start_next()}>
-        "Next lunch"<Icon name={icons.arrow_right}/>
-      </button>
-    }
-  </div>
 }

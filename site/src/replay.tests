@@ -321,7 +321,7 @@ test "the replay lists all that a fold took off, and stands the table up when it
     tab.press("f")
     expect tab.texts(css(".table")) == ["Jade", "Ginger", "Chili"] and tab.is_visible("1 fold left")
     expect player.listed(tab) == "+Jade +Chili +Ginger -Chili -Jade"
-    expect tab.count(css(".done, .folded, .going, .fold-bar button")) == 0
+    expect tab.count(css(".done, .folded, .going, .banquet-bar button")) == 0
 
     tab.type("Replay time", "{tick + 30}")
     expect tab.texts(css(".table")) == ["Jade", "Chili"] and tab.is_visible("0 folds left")

@@ -148,7 +148,7 @@ test "on a phone held either way, the fold button is in view, and a tap on it pu
   tab = touch_beside_ginger(phone)
   tab.finger_up()
   wait(1s)
-  expect tab.texts(css(".caption .fold-bar > *")) == ["1 fold left", "Fold Ginger"]
+  expect tab.texts(css(".caption .banquet-bar > *")) == ["1 fold left", "Fold Ginger"]
   expect tab.bounding_box("Fold Ginger").height >= 44.0
   expect_in_view(tab, phone)
 
@@ -187,7 +187,7 @@ test "on a phone held either way, Serve now is in view, and a tap on it wins and
   wait(1s)
   tab.tap("Fold Ginger")
   wait(500ms)
-  expect tab.texts(css(".fold-bar > *")) == ["0 folds left", "Serve now"]
+  expect tab.texts(css(".banquet-bar > *")) == ["0 folds left", "Serve now"]
   expect_in_view(tab, phone)
   button = tab.bounding_box("Serve now")
   expect button.height >= 44.0 and is_inside(button, tab.bounding_box(css(".caption")))
@@ -425,7 +425,7 @@ test "with a fold still left, both buttons are in view, and a late tap on Serve 
     tab.resize(phone.width, phone.height)
     expect_in_view(tab, phone)
     expect caption_buttons(tab).all(button => button.height >= 44.0)
-    parts = tab.bounding_boxes(css(".fold-bar > *"))
+    parts = tab.bounding_boxes(css(".banquet-bar > *"))
     expect parts.size == 3 and tab.is_visible("1 fold left") and tab.is_visible("Serve now")
     expect parts.all(part => is_inside(part, tab.bounding_box(css(".caption"))))
     stood.push(tab.bounding_box("Serve now"))

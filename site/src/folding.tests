@@ -1,3 +1,4 @@
+// Folding a table, as a player does it.
 import test_tabs { BrowserTab, css, role, wait }
 import vectors { vec2 }
 import ./player {
@@ -93,7 +94,7 @@ test "Figure Eight has no fold button, and F does nothing beside Chili" {
   drive_to(tab, -1700.0, 3200.0)
   tab.press("f")
   expect standing(tab) == ["Jade", "Chili"] and listed(tab) == "+Jade -Chili"
-  expect tab.count(css(".fold-bar, .in-reach")) == 0
+  expect tab.count(css(".banquet-bar, .in-reach")) == 0
 }
 
 test "the first banquet and the help explain folding" {
