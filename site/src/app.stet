@@ -12,7 +12,7 @@ import ./replay_panel { ReplayPanel }
 import ./screen
 import ./sound
 import ./speaker { Speaker, WebAudio }
-import ./stage { Stage }
+import ./stage { Stage, picture_shape }
 
 with Speaker = WebAudio {}
 
@@ -20,7 +20,12 @@ with Speaker = WebAudio {}
 claim never uses Speaker except [sound.announce]
 
 view Page() {
-  <main class="dark" on.keydown={commands.press(event)} on.keyup={controls.release_key(event)}>
+  <main
+    class="dark"
+    style.--picture-shape="{picture_shape}"
+    on.keydown={commands.press(event)}
+    on.keyup={controls.release_key(event)}
+  >
     <Masthead/>
     <section class="room">
       <Rail shown={replay.shown}/>

@@ -1,4 +1,9 @@
 .replay { display: grid; gap: 0.5rem }
+
+/* On a small screen this goes above the receipt. Its play button takes the focus, which would
+   scroll the masthead away if it were any lower. */
+.replay.compact { order: -1; gap: 0; margin-top: -0.5rem }
+
 header, .transport { display: flex; align-items: center; gap: 0.6rem }
 h2 { flex: 1; margin: 0; font: italic 1.1rem var(--font-heading); color: var(--gold) }
 input { flex: 1; min-width: 0 }

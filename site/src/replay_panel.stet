@@ -5,6 +5,7 @@ import ./losses { losses_of }
 import ./play
 import ./rail { Tag }
 import ./replay
+import ./screen
 import ./wording { clock_text }
 
 // A drag that began before the help opened goes on behind it.
@@ -15,7 +16,7 @@ fn scrub_to(clock: Int) {
 pub view ReplayPanel() {
   live losses = losses_of(play.current)
 
-  <section class="replay" aria-label="Replay">
+  <section class="replay" class.compact={screen.is_small} aria-label="Replay">
     <header>
       <h2>"How it came undone"</h2>
       <button class="ghost icon" aria-label="Close the replay" on.click={replay.close()}>

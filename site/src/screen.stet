@@ -4,7 +4,8 @@ import ./floor { Vector }
 const small_screen = "(max-width: 900px), (max-height: 500px)"
 const tall_screen = "(max-width: 700px) and (orientation: portrait)"
 
-// On a small screen the receipt may be out of sight, so its figures move up to the masthead.
+// On a small screen the receipt may be out of sight, so its figures move up to the masthead. The
+// caption and the replay's controls close up too.
 pub var is_small = Window.matches_media(small_screen)
 
 // On a tall, narrow screen the room is turned on its side, with the door on the left.

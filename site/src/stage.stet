@@ -10,8 +10,14 @@ import ./replay
 import ./screen
 
 // The picture takes in the walls and the street.
-live corner = across_and_down(-6720.0, -1080.0)
-live size = across_and_down(13440.0, 9300.0)
+const picture_width = 13440.0
+const picture_height = 9300.0
+
+// app.css sizes the picture by this, which is its shape before any turning.
+pub const picture_shape = picture_width / picture_height
+
+live corner = across_and_down(-picture_width / 2.0, -1080.0)
+live size = across_and_down(picture_width, picture_height)
 
 fn across_and_down(x: F64, y: F64) -> Vector {
   if screen.is_sideways { vec2(y, x) } else { vec2(x, y) }
