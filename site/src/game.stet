@@ -8,7 +8,7 @@ import ./line { Line, are_wound_alike, is_one_step_on }
 import ./lunches { Lunch }
 import ./queue { Queue }
 import ./tea { TeaRound }
-import ./tightening { follow, gather, tighten }
+import ./tightening { follow, pull_straight_if_stuck, tighten_after_fold, tighten_with_no_fold }
 import ./trail { Trail }
 import ./windings { Removal, Winding, accounts_for, without }
 
@@ -30,11 +30,6 @@ pub const reach = 1500
 
 // What a fold took off is shown for this long.
 pub const fold_seconds = 2.4
-
-// With the cart at rest and nothing in the way, the line gets this long to shuffle straight. If it
-// has stopped moving it gets far less, but enough for a cart that's only creeping to free it.
-const longest_shuffle: Int = 10 * ticks_per_second
-const longest_stall: Int = ticks_per_second / 2
 
 const serving_ticks = 6
 const full_braking_speed = 1000.0
@@ -276,10 +271,8 @@ fn Game.unwind(edit self, push: Vector) {
   claim notes_what_came_undone(self, old self)
 
   var rolled = copy @cart
-  if @drive(edit rolled, push) > bump_speed and not @is_shaken() {
-    @bumps += 1
-    @shaken_until = @ticks + bump_ticks
-  }
+  hit = @drive(edit rolled, push)
+  @count_bump(hit)
 
   @clock += 1
   before = copy @line
@@ -288,22 +281,21 @@ fn Game.unwind(edit self, push: Vector) {
     @undoings.push(Undoing { winding, clock: @clock, ticks: @ticks, place: @cart.position })
   }
 
-  if @folds.is_empty() { tighten(edit @line) } else { gather(edit @line) }
-
-  // Where the line will only just clear a table, a corner may have no millimeter to move to.
-  is_resting = @line.end() == before.end() and @line.is_free()
-  @resting_ticks = if is_resting { @resting_ticks + 1 } else { 0 }
-  patience = if @line.points == before.points { longest_stall } else { longest_shuffle }
-  if @resting_ticks >= patience { @line.pull_straight() }
-
+  if @folds.is_empty() { tighten_with_no_fold(edit @line) } else { tighten_after_fold(edit @line) }
+  pull_straight_if_stuck(edit @line, before, edit @resting_ticks)
   @queue.shuffle(@line.length())
-  @phase = if @line.is_straight() {
-    :serving
-  } else if @clock >= closing_time {
-    :closed
-  } else {
-    :unwinding
+  @phase = phase_after_push(@line, @clock)
+}
+
+fn Game.count_bump(edit self, hit_speed: F64) {
+  if hit_speed > bump_speed and not @is_shaken() {
+    @bumps += 1
+    @shaken_until = @ticks + bump_ticks
   }
+}
+
+fn phase_after_push(line: Line, clock: Int) -> Phase {
+  if line.is_straight() { :serving } else if clock >= closing_time { :closed } else { :unwinding }
 }
 
 // Returns the speed of the hardest hit. The tables come last, so that the tea line can't shove the

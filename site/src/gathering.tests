@@ -7,7 +7,7 @@ import ./game { Game, ticks_per_second }
 import ./helpers { at, distances_along, driven, folded, way_outside }
 import ./line { Line }
 import ./lunches { banquets }
-import ./tightening { gather }
+import ./tightening { tighten_after_fold }
 import ./windings { Windings, ccw, cw }
 
 fn distance_to(path: [Point], point: Point) -> F64 {
@@ -53,7 +53,7 @@ test "after a fold, neither the line nor a customer jumps, and everyone stays in
 }
 
 fn is_straight_in_ten_seconds(take line: Line) -> Bool {
-  for _ in 0..10 * ticks_per_second { gather(edit line) }
+  for _ in 0..10 * ticks_per_second { tighten_after_fold(edit line) }
   line.is_straight()
 }
 

@@ -1,6 +1,6 @@
 import ./game { Game }
 import ./helpers { spelled, unwound }
-import ./tightening { tighten }
+import ./tightening { tighten_with_no_fold }
 
 test "each lunch's line starts with just the windings on the menu, and ends at the cart" {
   for lunch in menu {
@@ -75,8 +75,8 @@ expect ["Wedding Feast", surprise_title, banquet_surprise_title].all(it => lunch
 
 test "a line that's left alone comes to rest" {
   var line = Game(menu[each(0..6)]).line
-  for _ in 0..1200 { tighten(edit line) }
+  for _ in 0..1200 { tighten_with_no_fold(edit line) }
   resting = copy line
-  tighten(edit line)
+  tighten_with_no_fold(edit line)
   expect line == resting
 }

@@ -1,7 +1,7 @@
 // The ways that the dining room can be laid out, and how a line gets tangled in one.
 import ./floor { Point, Table, door }
 import ./line { Line }
-import ./tightening { tighten }
+import ./tightening { tighten_with_no_fold }
 import ./windings { Cloth, Winding }
 
 // Both sides of every table have to be in sight of the door, and so does the cart's start.
@@ -56,7 +56,7 @@ pub fn Room.tangle(self, windings: [Winding]) -> Line {
   }
 
   for corner in reverse 1..line.points.size - 1 { line.cut_corner(corner) }
-  for _ in 0..settling_steps { tighten(edit line) }
+  for _ in 0..settling_steps { tighten_with_no_fold(edit line) }
   line
 }
 

@@ -1,7 +1,24 @@
 // How the line shuffles tight. This file only proposes small changes, and the Line refuses any that
 // would pass through a table.
+//
+// A line is free once it has no windings and the door can see the cart. It then has three ways to
+// come straight:
+// - With no fold, `straighten_with_no_fold` moves each corner all the way to the middle of its
+//   neighbors. That's quick, but it has a flaw. Corners stand on whole millimeters, so if the chord
+//   between the neighbors only just clears a table, the nearest millimeter may not, and the corner
+//   sticks.
+// - After a fold there's far more slack, which is gathered first. `straighten_after_fold` then
+//   moves each corner only part of the way, so it doesn't have that flaw.
+// - `Line.pull_straight` takes in all the slack at once. That's what Serve now does, and it's how
+//   `pull_straight_if_stuck` rescues a line that the first way has left stuck, or that either way
+//   has kept waiting for ten seconds.
+//
+// The first way is kept, flaw and all, because the same pushes have to give the same times as they
+// always have, or saved times and stars would mean nothing. For that reason too, none of the three
+// may change its pace.
 import math { tau }
 import ./floor { Point, Table, Vector, cross, distance, door, is_open }
+import ./game { ticks_per_second }
 import ./line { Line, are_wound_alike, is_one_step_on }
 
 // A wound line has a corner at least this often, so that it can bend smoothly.
@@ -31,20 +48,30 @@ const most_gathered = 500
 // A free line that a table still pushes aside is less than this much longer than a straight one.
 const slight_bow = 100.0
 
+// With the cart at rest, a free line gets this many ticks to shuffle straight. If it has stopped
+// moving it gets far fewer, but enough for a cart that's only creeping to free it.
+const longest_shuffle: Int = 10 * ticks_per_second
+const longest_stall: Int = ticks_per_second / 2
+
 // Lets each corner shuffle one step toward its neighbors.
-pub fn tighten(edit line: Line) {
+pub fn tighten_with_no_fold(edit line: Line) {
   claim are_wound_alike(line, old line)
 
-  if line.is_free() { straighten(edit line) } else { take_in(edit line, F64.infinity()) }
+  if line.is_free() {
+    straighten_with_no_fold(edit line)
+  } else {
+    take_in(edit line, F64.infinity())
+  }
 }
 
-// A fold can let go of a hundred meters at once, which `tighten` would whip across the room, or
-// snag on a table. This takes short steps, and keeps the line's corners until it's nearly straight.
-pub fn gather(edit line: Line) {
+// A fold can let go of a hundred meters at once, which `tighten_with_no_fold` would whip across the
+// room, or snag on a table. This gathers it in short steps, and keeps the line's corners until it's
+// nearly straight.
+pub fn tighten_after_fold(edit line: Line) {
   claim are_wound_alike(line, old line)
 
   if line.is_free() and F64(line.length()) < distance(door, line.end()) + slight_bow {
-    flatten(edit line)
+    straighten_after_fold(edit line)
     return
   }
 
@@ -56,6 +83,17 @@ pub fn gather(edit line: Line) {
     stride *= 0.6
     take_in(edit line, stride)
   }
+}
+
+// Ends a tick that began with the line as it was `before`. `resting_ticks` counts how long the line
+// has been free with the cart at rest.
+pub fn pull_straight_if_stuck(edit line: Line, before: Line, edit resting_ticks: Int) {
+  claim are_wound_alike(line, old line)
+
+  is_resting = line.end() == before.end() and line.is_free()
+  resting_ticks = if is_resting { resting_ticks + 1 } else { 0 }
+  patience = if line.points == before.points { longest_stall } else { longest_shuffle }
+  if resting_ticks >= patience { line.pull_straight() }
 }
 
 // Draws the line after the cart, without leaving a corner at each place where the cart has been.
@@ -72,7 +110,8 @@ pub fn follow(edit line: Line, cart: Point) -> Bool {
   true
 }
 
-fn straighten(edit line: Line) {
+// A corner can stick here, as the top of this file explains.
+fn straighten_with_no_fold(edit line: Line) {
   claim are_wound_alike(line, old line)
 
   var at = 1
@@ -88,9 +127,8 @@ fn straighten(edit line: Line) {
   }
 }
 
-// No corner is moved right onto the chord between its neighbors. If that chord only just cleared a
-// table, the nearest millimeter might not, and the corner would be stuck.
-fn flatten(edit line: Line) {
+// No corner is moved right onto the chord between its neighbors.
+fn straighten_after_fold(edit line: Line) {
   claim are_wound_alike(line, old line)
 
   var at = 1

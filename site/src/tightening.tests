@@ -4,7 +4,7 @@ import ./helpers { at, line_along }
 import ./windings { cw }
 
 fn tightened(take line: Line) -> Line {
-  for _ in 0..300 { tighten(edit line) }
+  for _ in 0..300 { tighten_with_no_fold(edit line) }
   line
 }
 
@@ -48,7 +48,7 @@ test "tightening a random tangle keeps its laps round each table" (seed: u32) {
   }
 
   before = copy line
-  for _ in 0..20 { tighten(edit line) }
+  for _ in 0..20 { tighten_with_no_fold(edit line) }
   for table in line.tables {
     expect total_laps(line, table).is_near(total_laps(before, table), 0.001)
   }
