@@ -7,7 +7,7 @@ import ./screen
 import ./wording { advice, commentary }
 
 pub view Caption() {
-  live is_banquet = play.lunch.folds > 0
+  live is_banquet = play.lunch.kind.is_banquet
   live is_won = play.current.phase.is_won()
   live offers_replay = @is_won and not replay.is_open
 

@@ -3,7 +3,18 @@ import random
 import ./rooms { Room }
 import ./windings { Cloth, Winding, Windings, ccw, cw }
 
+// Each surprise is a fresh tangle, so a best time for one would mean nothing, and the menu shows
+// none. Chef's Surprise saves its score all the same, since it always has, and what's stored has to
+// stay as it is.
+pub table Kind     | is_banquet: Bool | saves_score: Bool {
+  regular          | false            | true
+  chefs_surprise   | false            | true
+  banquet          | true             | true
+  banquet_surprise | true             | false
+}
+
 pub data Lunch {
+  kind: Kind,
   title: Text,
   note: Text,
   room: Room,
@@ -15,6 +26,7 @@ pub data Lunch {
 
 pub const menu: List<Lunch> = [
   Lunch {
+    kind: :regular,
     title: "Figure Eight",
     note: "Push the cart back along its own line, and the loops fall away behind it.",
     room: rooms.two_tables,
@@ -23,6 +35,7 @@ pub const menu: List<Lunch> = [
     tangle: [cw(:jade), ccw(:chili)],
   },
   Lunch {
+    kind: :regular,
     title: "Second Helping",
     note: "The line goes twice round Jade, so you'll have to go twice round it too.",
     room: rooms.three_tables,
@@ -31,6 +44,7 @@ pub const menu: List<Lunch> = [
     tangle: [cw(:jade), cw(:jade), cw(:ginger), ccw(:chili)],
   },
   Lunch {
+    kind: :regular,
     title: "The Pretzel",
     note: "Each table is wound once each way, and yet nothing cancels. Opposites have to be neighbors.",
     room: rooms.two_tables,
@@ -39,6 +53,7 @@ pub const menu: List<Lunch> = [
     tangle: [cw(:jade), cw(:chili), ccw(:jade), ccw(:chili)],
   },
   Lunch {
+    kind: :regular,
     title: "Cloverleaf",
     note: "The cart is heavy. Start each turn early, and let it swing.",
     room: rooms.four_tables,
@@ -47,6 +62,7 @@ pub const menu: List<Lunch> = [
     tangle: [ccw(:chili), cw(:jade), ccw(:plum), ccw(:plum), ccw(:ginger)],
   },
   Lunch {
+    kind: :regular,
     title: "Lazy Susan",
     note: "Everything comes back to Indigo, in the middle.",
     room: rooms.five_tables,
@@ -57,6 +73,7 @@ pub const menu: List<Lunch> = [
     ],
   },
   Lunch {
+    kind: :regular,
     title: "Long Life Noodle",
     note: "It's bad luck to cut a noodle, so this one has to come out whole.",
     room: rooms.five_tables,
@@ -72,6 +89,7 @@ pub const menu: List<Lunch> = [
 // In these the player may fold a table away. No note may say which is best.
 pub const banquets: List<Lunch> = [
   Lunch {
+    kind: :banquet,
     title: "Nested Baskets",
     note: "Drive up to a table, and fold it away with F or the button. Its windings leave the list, and opposites that meet cancel.",
     room: rooms.three_tables,
@@ -81,6 +99,7 @@ pub const banquets: List<Lunch> = [
     folds: 1,
   },
   Lunch {
+    kind: :banquet,
     title: "Lotus Wrap",
     note: "The clock waits for your first push, so there's time to read the list.",
     room: rooms.four_tables,
@@ -92,6 +111,7 @@ pub const banquets: List<Lunch> = [
     folds: 1,
   },
   Lunch {
+    kind: :banquet,
     title: "Wedding Feast",
     note: "There are two folds today, and it takes the right couple.",
     room: rooms.five_tables,
@@ -115,6 +135,7 @@ pub fn surprise(seed: Int) -> Lunch {
   // A third lap of one table would be hard to make out.
   tangle = random_tangle(edit rng, room, count, 2)
   Lunch {
+    kind: :chefs_surprise,
     title: surprise_title,
     note: "The chef ties a fresh tangle each time that you order this.",
     room,
@@ -137,6 +158,7 @@ pub fn banquet_surprise(seed: Int) -> Lunch {
     // One fold stands out, and lets most of the tangle fall apart.
     if left[0] + 2 <= left[1] and left[0] * 2 < count {
       return Lunch {
+        kind: :banquet_surprise,
         title: banquet_surprise_title,
         note: "The chef ties a fresh tangle each time, and one table holds most of it together.",
         room,

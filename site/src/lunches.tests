@@ -66,6 +66,15 @@ test "a Banquet Surprise's line starts with its windings" {
   expect line.windings.list == lunch.tangle and line.length() < 150_000
 }
 
+test "each lunch is of the kind that the menu lists it as, and only banquets have folds" (
+  seed: u32,
+) {
+  (chefs, feast) = (surprise(seed), banquet_surprise(seed))
+  expect menu.all(lunch => lunch.kind == :regular) and chefs.kind == :chefs_surprise
+  expect banquets.all(lunch => lunch.kind == :banquet) and feast.kind == :banquet_surprise
+  expect (menu + banquets + [chefs, feast]).all(lunch => lunch.kind.is_banquet == (lunch.folds > 0))
+}
+
 expect lunch_after("Figure Eight") == menu[1]
 
 expect ["Long Life Noodle", "Nested Baskets", "Lotus Wrap"].map(title => lunch_after(title)?.title)

@@ -46,7 +46,7 @@ pub fn start_banquet_surprise() { start(lunches.banquet_surprise(Random.below(1_
 pub fn start_next() {
   if lunches.lunch_after(@lunch.title) is some(next) {
     start(next)
-  } else if @lunch.folds > 0 {
+  } else if @lunch.kind.is_banquet {
     start_banquet_surprise()
   } else {
     start_surprise()
@@ -66,16 +66,12 @@ pub fn toggle_pause() {
 
 pub fn fold() {
   if @table_to_fold is none { return }
-  before = Tally.of(@current)
-  @recording.record_fold(edit @current)
-  respond_to_change(before)
+  make_move(() => @recording.record_fold(edit @current))
 }
 
 pub fn serve_now() {
   if not @can_serve_now { return }
-  before = Tally.of(@current)
-  @recording.record_serve_now(edit @current)
-  respond_to_change(before)
+  make_move(() => @recording.record_serve_now(edit @current))
 }
 
 task run_game {
@@ -90,19 +86,20 @@ task run_game {
 
 fn tick() {
   push = controls.push_on(@current.cart.position)
-  before = Tally.of(@current)
-  @recording.record_tick(edit @current, push)
-  respond_to_change(before)
+  make_move(() => @recording.record_tick(edit @current, push))
 }
 
-fn respond_to_change(before: Tally) {
+// Changes the game by `move`, and then saves a win and sounds what has changed.
+fn make_move(move: fn()) {
+  before = Tally.of(@current)
+  move()
   now = Tally.of(@current)
   if now.is_won and not before.is_won { save_score() }
   sound.announce(before, now)
 }
 
 fn save_score() {
-  if @lunch.title == lunches.banquet_surprise_title { return }
+  if not @lunch.kind.saves_score { return }
   (title, score) = (@lunch.title, Score.of(@current))
   @saved.change(it => it.record(title, score))
 }
