@@ -3,7 +3,7 @@ import vectors { vec2 }
 import ./floor { Point, distance, door }
 import ./game { Game, closing_time, ticks_per_second }
 import ./helpers { at, driven, folded, retracing_push, served_now, spelled, unwound }
-import ./lunches { Lunch, banquet_surprise, banquets, menu }
+import ./lunches { Lunch, banquet_surprise, banquets, regulars }
 import ./rooms { Room }
 import ./scores { Score }
 import ./trail { Trail }
@@ -138,7 +138,7 @@ test "nothing folds before the first push, after a win or after closing" {
 }
 
 test "the six lunches and Chef's Surprise have no folds" (seed: u32) {
-  expect (menu + [lunches.surprise(seed)]).all(lunch => lunch.folds == 0)
+  expect (regulars + [lunches.surprise(seed)]).all(lunch => lunch.folds_allowed == 0)
 }
 
 test "no two tables are ever in reach at once" {
@@ -207,7 +207,7 @@ test "serving now waits while a table hides the cart from the door, though no wi
 }
 
 test "nothing is served now without a fold, even once the line is free" {
-  var game = Game(each(menu[0], banquets[0])), was_free = false
+  var game = Game(each(regulars[0], banquets[0])), was_free = false
   while not game.phase.is_won() {
     expect refuses_to_serve(game)
     was_free = was_free or game.line.is_free()
@@ -218,7 +218,7 @@ test "nothing is served now without a fold, even once the line is free" {
 }
 
 test "a fold that's still left needn't be used before serving now, and can't be afterwards" {
-  game = folded(driven(Game(Lunch { ..banquets[0], folds: 2 }), [at(-1100, 5200)]))
+  game = folded(driven(Game(Lunch { ..banquets[0], folds_allowed: 2 }), [at(-1100, 5200)]))
   won = served_now(driven(game, [at(-2600, 3600)]))
   expect won.phase == :serving and distance(won.line.end(), at(-3700, 3000)) < 1500.0
   expect won.folds_left == 1 and folded(won) == won

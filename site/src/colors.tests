@@ -1,7 +1,7 @@
 import test_tabs { BrowserTab, css, open_tab, wait }
 import vectors { vec2 }
 import ./floor { Table }
-import ./lunches { menu }
+import ./lunches { regulars }
 import ./photos { Photo, Rgb, Screenshots, photograph }
 import ./player { drawn_line, drive_to }
 import ./trail { Trail }
@@ -42,7 +42,7 @@ fn share_of(cloth: Rgb, tiles: Rgb, seen: Rgb) -> F64 {
 
 test "every table has a stripe in its own color, with arrows on the one to cross next" {
   set_time_limit(120s)
-  lunch = menu[each(0, 5)]
+  lunch = regulars[each(0, 5)]
   photo = photograph(open_lunch(lunch.title), "stripes")
   tiles = photo.on_floor(vec2(-6000.0, 7500.0))
   for table in lunch.room.tables {
@@ -63,7 +63,7 @@ test "every table has a stripe in its own color, with arrows on the one to cross
 test "Jade is green, and Chili is red" {
   set_time_limit(120s)
   photo = photograph(open_tab("/"), "green-and-red")
-  [jade, chili] = menu[0].room.tables.map(table => cloth_color(photo, table))
+  [jade, chili] = regulars[0].room.tables.map(table => cloth_color(photo, table))
     else panic("Figure Eight has two tables")
   expect jade.g > jade.r + 60 and jade.g > jade.b + 20
   expect chili.r > chili.g + 100 and chili.r > chili.b + 100
@@ -88,7 +88,7 @@ test "the floor is yellower beside the line behind the cart than it is elsewhere
 
 test "the five tables differ in color, and each tag in the list has its table's" {
   set_time_limit(120s)
-  lunch = menu[5]
+  lunch = regulars[5]
   tab = open_lunch(lunch.title)
   photo = photograph(tab, "cloths")
   colors = Map.of(lunch.room.tables, table => (table.cloth, cloth_color(photo, table)))

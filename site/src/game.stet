@@ -87,7 +87,7 @@ pub type Game {
 pub fn Game.new(lunch: Lunch) -> Game {
   claim result.phase == :waiting and result.undoings.is_empty()
   claim result.line.tables == lunch.room.tables
-  claim result.folds.is_empty() and result.folds_left == lunch.folds
+  claim result.folds.is_empty() and result.folds_left == lunch.folds_allowed
 
   line = lunch.room.tangle(lunch.tangle)
   Game {
@@ -95,7 +95,7 @@ pub fn Game.new(lunch: Lunch) -> Game {
     queue: Queue(min(line.length() / room_per_customer, most_customers), line.length()),
     cart: Cart(line.end().vector(), angle_of(way_out(line))),
     tea: TeaRound(lunch.room.tea_route, lunch.drinkers),
-    folds_left: lunch.folds,
+    folds_left: lunch.folds_allowed,
     longest_line: line.length() + spare_length,
   }
 }

@@ -21,10 +21,11 @@ pub data Lunch {
   drinkers: Size,
   par_seconds: Int,
   tangle: List<Winding>,
-  folds: Size = 0,
+  folds_allowed: Size = 0,
 }
 
-pub const menu: List<Lunch> = [
+// These come first on the menu, and have no folds.
+pub const regulars: List<Lunch> = [
   Lunch {
     kind: :regular,
     title: "Figure Eight",
@@ -96,7 +97,7 @@ pub const banquets: List<Lunch> = [
     drinkers: 6,
     par_seconds: 12,
     tangle: [cw(:jade), cw(:chili), cw(:ginger), ccw(:chili), ccw(:jade)],
-    folds: 1,
+    folds_allowed: 1,
   },
   Lunch {
     kind: :banquet,
@@ -108,7 +109,7 @@ pub const banquets: List<Lunch> = [
     tangle: [
       cw(:jade), ccw(:plum), cw(:ginger), cw(:chili), cw(:jade), cw(:plum), ccw(:jade), ccw(:chili),
     ],
-    folds: 1,
+    folds_allowed: 1,
   },
   Lunch {
     kind: :banquet,
@@ -121,7 +122,7 @@ pub const banquets: List<Lunch> = [
       cw(:plum), cw(:jade), ccw(:indigo), ccw(:ginger), ccw(:chili), ccw(:indigo), cw(:ginger),
       cw(:indigo), ccw(:jade), ccw(:plum),
     ],
-    folds: 2,
+    folds_allowed: 2,
   },
 ]
 
@@ -165,7 +166,7 @@ pub fn banquet_surprise(seed: Int) -> Lunch {
         drinkers: rng.between(6, 11),
         par_seconds: 14 + 4 * left[0],
         tangle: tangle.list,
-        folds: 1,
+        folds_allowed: 1,
       }
     }
   }
@@ -189,6 +190,6 @@ fn random_tangle(edit rng: random.Rng, room: Room, count: Int, most_laps: Int) -
 }
 
 pub fn lunch_after(title: Str) -> Lunch? {
-  courses = menu + banquets
+  courses = regulars + banquets
   courses.get((try courses.find_where(lunch => lunch.title == title)) + 1)
 }

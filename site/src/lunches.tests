@@ -3,7 +3,7 @@ import ./helpers { spelled, unwound }
 import ./tightening { tighten_with_no_fold }
 
 test "each lunch's line starts with just the windings on the menu, and ends at the cart" {
-  for lunch in menu {
+  for lunch in regulars {
     line = lunch.room.tangle(lunch.tangle)
     expect line.windings.list == lunch.tangle and line.end() == lunch.room.start
   }
@@ -43,7 +43,7 @@ test "each of 200 Banquet Surprises has one fold that's plainly the best" {
   for seed in 0..200 {
     lunch = banquet_surprise(seed)
     (tables, tangle) = (lunch.room.tables, lunch.tangle)
-    expect tables.size is 4 | 5 and 7 <= tangle.size <= 10 and lunch.folds == 1
+    expect tables.size is 4 | 5 and 7 <= tangle.size <= 10 and lunch.folds_allowed == 1
     for i in 1..tangle.size {
       expect tangle[i].cloth != tangle[i - 1].cloth or tangle[i].turn == tangle[i - 1].turn
     }
@@ -70,12 +70,14 @@ test "each lunch is of the kind that the menu lists it as, and only banquets hav
   seed: u32,
 ) {
   (chefs, feast) = (surprise(seed), banquet_surprise(seed))
-  expect menu.all(lunch => lunch.kind == :regular) and chefs.kind == :chefs_surprise
+  expect regulars.all(lunch => lunch.kind == :regular) and chefs.kind == :chefs_surprise
   expect banquets.all(lunch => lunch.kind == :banquet) and feast.kind == :banquet_surprise
-  expect (menu + banquets + [chefs, feast]).all(lunch => lunch.kind.is_banquet == (lunch.folds > 0))
+  expect (regulars + banquets + [chefs, feast]).all(
+    lunch => lunch.kind.is_banquet == (lunch.folds_allowed > 0)
+  )
 }
 
-expect lunch_after("Figure Eight") == menu[1]
+expect lunch_after("Figure Eight") == regulars[1]
 
 expect ["Long Life Noodle", "Nested Baskets", "Lotus Wrap"].map(title => lunch_after(title)?.title)
   == [some("Nested Baskets"), some("Lotus Wrap"), some("Wedding Feast")]
@@ -83,7 +85,7 @@ expect ["Long Life Noodle", "Nested Baskets", "Lotus Wrap"].map(title => lunch_a
 expect ["Wedding Feast", surprise_title, banquet_surprise_title].all(it => lunch_after(it) is none)
 
 test "a line that's left alone comes to rest" {
-  var line = Game(menu[each(0..6)]).line
+  var line = Game(regulars[each(0..6)]).line
   for _ in 0..1200 { tighten_with_no_fold(edit line) }
   resting = copy line
   tighten_with_no_fold(edit line)

@@ -1,13 +1,13 @@
 // The lunches to choose from, with the stars that each has earned.
 import icons { Icon }
-import ./lunches { Lunch, banquet_surprise_title, banquets, menu, surprise_title }
+import ./lunches { Lunch, banquet_surprise_title, banquets, regulars, surprise_title }
 import ./play
 import ./wording { clock_text }
 
 pub view MenuBoard() {
   <nav aria-label="Menu">
     <h2>"Menu"</h2>
-    for lunch in menu key lunch.title { <Dish lunch={lunch}/> }
+    for lunch in regulars key lunch.title { <Dish lunch={lunch}/> }
     <Surprise title={surprise_title} on.order={play.start_surprise()}/>
     <h3>"Banquets"</h3>
     for lunch in banquets key lunch.title { <Dish lunch={lunch}/> }

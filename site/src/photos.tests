@@ -28,7 +28,7 @@ pub fn Photo.at(self, x: F64, y: F64) -> Rgb {
   Screenshots.colors_at(@name, [Pixel { x: x.to_int_clamped(), y: y.to_int_clamped() }])[0]
 }
 
-// Where a square of an upright room's floor is on the screen.
+// Where a square of the floor is on the screen, while the door is at the top.
 pub fn Photo.box_round(self, place: Vector, reach: F64) -> BoundingBox {
   scale = @room.width / 13440.0
   corner = (place + vec2(6720.0 - reach, 1080.0 - reach)) * scale

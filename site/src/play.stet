@@ -3,14 +3,14 @@ import storage
 import ./controls
 import ./frames { Ticker }
 import ./game { Game }
-import ./lunches { Lunch, menu }
+import ./lunches { Lunch, regulars }
 import ./recording { Recording }
 import ./replay
 import ./scores { Score, Scores }
 import ./sound { Tally }
 
-pub var lunch: Lunch = menu[0]
-pub var current = Game(menu[0])
+pub var lunch: Lunch = regulars[0]
+pub var current = Game(regulars[0])
 pub var recording = Recording()
 pub var is_paused = false
 

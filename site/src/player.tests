@@ -84,7 +84,8 @@ pub fn open_lunch(title: Str) -> BrowserTab {
   tab
 }
 
-// Holds the pointer on a place in an upright room, until the cart has all but stopped there.
+// Holds the pointer on a place until the cart has all but stopped there. The door has to be at the
+// top, as on a desktop.
 pub fn drive_to(tab: BrowserTab, x: F64, y: F64) {
   point_at(tab, vec2(x, y))
   tab.pointer_down()
@@ -113,7 +114,7 @@ pub fn beside_ginger() -> BrowserTab {
   tab
 }
 
-// Wins Wedding Feast, in an upright room, by folding Chili and then Indigo.
+// Wins Wedding Feast, with the door at the top, by folding Chili and then Indigo.
 pub fn win_wedding_feast(tab: BrowserTab) {
   drive_to(tab, -4200.0, 3500.0)
   tab.press("f")
@@ -183,8 +184,8 @@ pub fn unwind_watching(tab: BrowserTab, look: fn()) {
   panic("the line isn't straight after a minute")
 }
 
-// Wins Figure Eight, in an upright room that has only just opened. In Chromium each step is slow,
-// and this takes far fewer than `unwind`.
+// Wins Figure Eight, with the door at the top, on a page that has only just opened. In Chromium
+// each step is slow, and this takes far fewer than `unwind`.
 pub fn drive_figure_eight(tab: BrowserTab) {
   tab.set_frame_rate(10)
   wait(200ms)

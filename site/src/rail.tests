@@ -1,5 +1,5 @@
 import test_tabs { BrowserTab, css, open_tab, wait }
-import ./lunches { menu }
+import ./lunches { regulars }
 import ./player {
   drive_to, figures, hold, is_inside, listed, open_lunch, open_muted, spelled_tags, unwind_watching,
 }
@@ -108,7 +108,7 @@ test "on a phone, Figure Eight's names are whole, and Long Life Noodle has initi
   tab.click(css("nav .title", text: "Long Life Noodle"))
   expect tab.texts(css(".rail li")) == ["C", "C", "G", "I", "J", "P", "J", "I", "P", "G"]
   tab.resize(1280, 800)
-  expect tab.texts(css(".rail li")) == menu[5].tangle.map(winding => "{winding.cloth.title}")
+  expect tab.texts(css(".rail li")) == regulars[5].tangle.map(winding => "{winding.cloth.title}")
 }
 
 // Fails the test unless the tags from this one on are side by side, with all that's on them clear.
@@ -131,7 +131,7 @@ fn expect_readable(tab: BrowserTab, first: Int) {
 
 test "each tag can be read, and only as many names are shortened as have to be, door's end first" {
   set_time_limit(120s)
-  lunch = menu[each(0, 2, 3, 4, 5)]
+  lunch = regulars[each(0, 2, 3, 4, 5)]
   tab = open_tab("/")
   tab.click(css("nav .title", text: lunch.title))
   for (width, height) in [

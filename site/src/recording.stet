@@ -7,7 +7,7 @@ const snapshot_ticks = 60
 
 // One tick's push, and what the player did between that tick and the next. Serving now wins the
 // lunch, so it comes after any folds.
-data Move { push: Vector, folds: Size = 0, serves_now: Bool = false }
+data Move { push: Vector, fold_count: Size = 0, serves_now: Bool = false }
 
 pub type Recording { snapshots: List<Game>, moves: List<Move> }
   claim @snapshots.size == (@moves.size + snapshot_ticks - 1) / snapshot_ticks
@@ -55,7 +55,7 @@ pub fn Recording.record_fold(edit self, edit game: Game) {
   claim every clock in 0..@length() { identical(frame(self, clock), frame(old self, clock)) }
 
   if game.table_to_fold() is none { return }
-  @moves[@moves.size - 1].folds += 1
+  @moves[@moves.size - 1].fold_count += 1
   game.fold()
 }
 
@@ -87,7 +87,7 @@ pub fn Recording.replay_tick(self, edit game: Game) {
 
   move = @moves.get(game.clock) else return
   game.tick(move.push)
-  for done in 0..move.folds {
+  for done in 0..move.fold_count {
     invariant identical(game, after_folds(ticked(old game, move.push), done))
 
     game.fold()
@@ -134,7 +134,7 @@ spec fn after_folds(game: Game, count: Int) -> Game {
 spec fn played(start: Game, moves: [Move], count: Int) -> Game {
   if count <= 0 or count > moves.size { return start }
   move = moves[count - 1]
-  game = after_folds(ticked(played(start, moves, count - 1), move.push), move.folds)
+  game = after_folds(ticked(played(start, moves, count - 1), move.push), move.fold_count)
   if move.serves_now { served_now(game) } else { game }
 }
 

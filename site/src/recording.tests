@@ -1,9 +1,9 @@
 import vectors { vec2 }
 import ./helpers { retracing_push }
-import ./lunches { banquets, menu }
+import ./lunches { banquets, regulars }
 
 test "a replay is the game as it was played, at every tick, without the waiting or the serving" {
-  var game = Game(menu[0]), recording = Recording()
+  var game = Game(regulars[0]), recording = Recording()
   for _ in 0..77 { recording.record_tick(edit game, vec2(0.0, 0.0)) }
   var history: List<Game> = [game]
   while not game.phase.is_won() {

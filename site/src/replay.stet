@@ -24,7 +24,7 @@ pub fn play_from(clock: Int) {
   @is_playing = true
 }
 
-pub fn show_undoing(clock: Int) { play_from(max(clock - slow_ticks, 0)) }
+pub fn play_from_just_before(clock: Int) { play_from(max(clock - slow_ticks, 0)) }
 
 pub fn seek(clock: Int) {
   @frame = play.recording.game_at(clock)

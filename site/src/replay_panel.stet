@@ -45,7 +45,7 @@ pub view ReplayPanel() {
     <ol>
       for i, loss in @losses key i {
         <li class.done={loss.clock <= replay.clock} class.folded-away={loss.is_folded_away}>
-          <button class="plain" on.click={replay.show_undoing(loss.clock)}>
+          <button class="plain" on.click={replay.play_from_just_before(loss.clock)}>
             <Tag winding={loss.winding}/>
             <small>{clock_text(loss.clock)}</small>
             if loss.is_folded_away { <em>"folded away"</em> }

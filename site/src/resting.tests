@@ -5,7 +5,7 @@ import ./cart { angle_of, direction }
 import ./floor { Point, Table, Vector, clearance, door, is_open }
 import ./game { Game, ticks_per_second }
 import ./helpers { at, folded, retracing_push }
-import ./lunches { Lunch, menu }
+import ./lunches { Lunch, regulars }
 import ./rooms { Room }
 import ./windings { Turn, Winding, cw }
 
@@ -17,7 +17,7 @@ fn behind(room: Room, index: Int, turn: Turn, has_fold: Bool) -> Game {
   other = room.tables[(index + 1) % room.tables.size]
   last = Winding { cloth: room.tables[index].cloth, turn }
   var game = Game(Lunch {
-    ..menu[0],
+    ..regulars[0],
     room: Room {
       ..room,
       start: Point.nearest(other.center.vector() * 0.7),
@@ -26,7 +26,7 @@ fn behind(room: Room, index: Int, turn: Turn, has_fold: Bool) -> Game {
     },
     drinkers: 0,
     tangle: if has_fold { [last, cw(other.cloth)] } else { [last] },
-    folds: if has_fold { 1 } else { 0 },
+    folds_allowed: if has_fold { 1 } else { 0 },
   })
 
   while not game.line.windings.list.is_empty() {

@@ -1,20 +1,20 @@
 import ./helpers { retracing_push, unwound }
-import ./lunches { banquets, menu }
+import ./lunches { banquets, regulars }
 
 test "stars add up over several tries, and a time has to be under par" {
   var scores = Scores {}
-  lunch = Lunch { ..menu[0], par_seconds: 10 }
+  lunch = Lunch { ..regulars[0], par_seconds: 10 }
   expect scores.stars(lunch) == 0
   scores.record(lunch.title, Score { ticks: 600, bumps: 1 })
   expect scores.stars(lunch) == 1
   scores.record(lunch.title, Score { ticks: 599, bumps: 4 })
   expect scores.stars(lunch) == 2
   scores.record(lunch.title, Score { ticks: 9000, bumps: 0 })
-  expect scores.stars(lunch) == 3 and scores.stars(menu[1]) == 0
+  expect scores.stars(lunch) == 3 and scores.stars(regulars[1]) == 0
 }
 
 test "every star can be earned, by hurrying or by creeping" {
-  lunch = menu[each(0..6)]
+  lunch = regulars[each(0..6)]
   var game = Game(lunch)
   expect Score.of(unwound(game)).meets(:quick, lunch)
 

@@ -3,7 +3,7 @@ import test_tabs {
 }
 import vectors { vec2 }
 import ./floor { Vector }
-import ./lunches { banquets, menu }
+import ./lunches { banquets, regulars }
 import ./player {
   beside_ginger, cart_position, drawn_line, drive_figure_eight, drive_to, figures, hold, is_inside,
   listed, open_lunch, open_muted, point_at, wait_for_cart,
@@ -53,7 +53,7 @@ test "turning a phone in the middle of a lunch turns the keys with the room, and
   expect listed(tab) == "+Jade -Chili"
 }
 
-test "the room is drawn where the pointer takes it to be, upright or on its side" {
+test "the room is drawn where the pointer takes it to be, with the door at the top or the left" {
   set_time_limit(120s)
 
   // These are the cart's place as shares of the picture. On its side, the door is on the left, and
@@ -464,7 +464,7 @@ test "at 1366x768 the whole menu is in view, whichever lunch is chosen, even on 
   tab.set_frame_rate(10)
 
   // Saved times take up room in the rows.
-  scores = (menu + banquets).map(lunch => `"` + lunch.title + `":{"ticks":35999,"bumps":0}`)
+  scores = (regulars + banquets).map(lunch => `"` + lunch.title + `":{"ticks":35999,"bumps":0}`)
   tab.store(:local, "scores", `{"best":{` + scores.join(",") + `}}`)
   expect tab.texts(css("nav small")) == List.filled(9, "9:59.9")
 

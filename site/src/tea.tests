@@ -16,7 +16,7 @@ test "the tea cart keeps an even pace, lap after lap, and its line walks in its 
 }
 
 test "no tea round touches a table, or a dumpling cart that hasn't set off" {
-  for lunch in lunches.menu {
+  for lunch in lunches.regulars {
     tea = TeaRound(lunch.room.tea_route, lunch.drinkers)
     for tenth in 0..400 {
       here = tea.cart_at(F64(tenth) / 10.0).position

@@ -1,9 +1,9 @@
 import vectors { vec2 }
 import ./helpers { at, driven, folded, retracing_push }
-import ./lunches { banquets, menu }
+import ./lunches { banquets, regulars }
 
 test "the advice leads through a lunch, one step at a time" {
-  var game = Game(menu[0]), said = List<Text>()
+  var game = Game(regulars[0]), said = List<Text>()
   game.tick(vec2(0.0, 1.0))
   while not game.phase.is_won() {
     if said.last() != advice(game) { said.push(advice(game)) }
@@ -19,7 +19,7 @@ test "the advice leads through a lunch, one step at a time" {
 }
 
 test "the advice says how to start, when the line is at full stretch, and when lunch is over" {
-  var game = Game(menu[0])
+  var game = Game(regulars[0])
   expect advice(game)
     == "Hold the arrow keys, or press and hold on the floor, to push the red cart."
   chili = game.line.tables[1].center.vector()

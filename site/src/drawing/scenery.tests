@@ -1,7 +1,7 @@
 import test_tabs { BrowserTab, css, open_tab }
 import vectors { vec2 }
 import ../floor { Vector }
-import ../lunches { menu }
+import ../lunches { regulars }
 import ../player {
   cart_position, numbers_in, open_muted, position_of, seen_through, unwind_watching,
 }
@@ -59,7 +59,7 @@ test "each winding comes undone as the cart crosses the marked stripe the way th
 }
 
 test "each stripe is drawn from its table to the wall, straight away from the door" {
-  lunch = menu[each(0..6)]
+  lunch = regulars[each(0..6)]
   tab = open_tab("/")
   tab.click(css("nav .title", text: lunch.title))
   expect tab.count(css(".stripe")) == lunch.room.tables.size

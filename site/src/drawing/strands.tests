@@ -1,6 +1,6 @@
 import test_tabs { BrowserTab, css, open_tab }
 import ../floor { cross }
-import ../lunches { menu }
+import ../lunches { regulars }
 import ../photos { Screenshots, photograph }
 import ../player { corners_of, drawn_line, numbers_in, open_muted, unwind_watching }
 
@@ -92,7 +92,7 @@ test "at a crossing, the strand nearer the cart runs unbroken, and its edges cut
   tab = open_tab("/")
   tab.resize(2400, 1500)
   var seen = List<Bool>()
-  for lunch in menu {
+  for lunch in regulars {
     tab.click(css("nav .title", text: lunch.title))
     photo = photograph(tab, "crossings")
     people = tab.bounding_boxes(css(".customer, .drinker, .tea-cart, .cart"))
