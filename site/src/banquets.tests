@@ -2,18 +2,13 @@
 import vectors { vec2 }
 import ./floor { Point, distance, door }
 import ./game { Game, closing_time, ticks_per_second }
-import ./helpers { at, driven, folded, retracing_push, served_now, spelled, unwound }
+import ./helpers {
+  at, driven, folded, no_push, pushed, retracing_push, served_now, spelled, unwound,
+}
 import ./lunches { Lunch, banquet_surprise, banquets, regulars }
 import ./rooms { Room }
 import ./scores { Score }
 import ./trail { Trail }
-
-const no_push = vec2(0.0, 0.0)
-
-fn left_alone(take game: Game, ticks: Int) -> Game {
-  for _ in 0..ticks { game.tick(no_push) }
-  game
-}
 
 fn listed(game: Game) -> Text { spelled(game.line.windings.list) }
 
@@ -45,9 +40,9 @@ test "folding Ginger empties Nested Baskets, and serving waits until the line is
   expect after.line.points == beside.line.points and after.queue == beside.queue
   expect not after.line.is_straight() and after.phase == :unwinding and after.diners.is_empty()
 
-  won = left_alone(after, 10 * ticks_per_second)
+  won = pushed(after, no_push, 10 * ticks_per_second)
   expect won.line.is_straight() and won.phase.is_won()
-  seated = left_alone(won, 15 * ticks_per_second)
+  seated = pushed(won, no_push, 15 * ticks_per_second)
   expect seated.diners.map(diner => diner.ticket) == beside.queue.waiting.map(it => it.ticket)
   for diner in seated.diners {
     expect seated.line.tables.any(
@@ -81,7 +76,7 @@ test "folding Chili and then Indigo wins Wedding Feast" {
   expect listed(one) == "+Plum +Jade -Indigo -Ginger -Indigo +Ginger +Indigo -Jade -Plum"
   two = folded(crossing_nothing(one, [at(-1100, 3100)]))
   expect listed(two) == "" and standing(two) == "Jade Plum Ginger"
-  expect left_alone(two, 10 * ticks_per_second).phase.is_won()
+  expect pushed(two, no_push, 10 * ticks_per_second).phase.is_won()
 }
 
 test "folding Ginger and then Chili leaves five of Wedding Feast's windings" {
@@ -166,19 +161,19 @@ test "the best folds beat each banquet's par, with time to spare" {
 
 // These times were taken before the shuffle could be skipped.
 test "the same pushes and folds give the same times as they always have" {
-  expect left_alone(after_best_folds(banquets[0]), 600).clock == 355
+  expect pushed(after_best_folds(banquets[0]), no_push, 600).clock == 355
   expect unwound(after_best_folds(banquets[1])).clock == 738
-  expect left_alone(after_best_folds(banquets[2]), 600).clock == 537
+  expect pushed(after_best_folds(banquets[2]), no_push, 600).clock == 537
 }
 
 test "serving now wins at the clock's time, and everyone is served in turn and seated" {
   set_time_limit(120s)
-  shuffling = left_alone(after_best_folds(banquets[each(0, 2)]), each(0, 30, 200))
+  shuffling = pushed(after_best_folds(banquets[each(0, 2)]), no_push, each(0, 30, 200))
   won = served_now(shuffling)
   expect not shuffling.line.is_straight() and won.line.points == [door, shuffling.line.end()]
   expect won.phase == :serving and Score.of(won) == Score.of(shuffling)
 
-  seated = left_alone(won, 15 * ticks_per_second)
+  seated = pushed(won, no_push, 15 * ticks_per_second)
   expect seated.phase == :served and seated.clock == shuffling.clock
   expect seated.diners.map(diner => diner.ticket) == shuffling.queue.waiting.map(it => it.ticket)
   for diner in seated.diners {
@@ -233,7 +228,7 @@ test "nothing is served now after a win, or once the restaurant has closed on a 
     late.tick((beside.cart.position - late.cart.position) / 400.0)
   }
 
-  closed = left_alone(folded(late), 1)
+  closed = pushed(folded(late), no_push, 1)
   expect served_now(folded(late)).phase == :serving
   expect closed.phase == :closed and closed.line.is_free() and refuses_to_serve(closed)
 }
@@ -252,7 +247,7 @@ fn following_the_glow(take game: Game, ahead: F64) -> Game {
 test "following the glow wins a banquet without a fold, but misses its par" {
   set_time_limit(120s)
   lunch = each(banquets + [banquet_surprise(0), banquet_surprise(1), banquet_surprise(2)])
-  start = left_alone(Game(lunch), each(0, 4) * ticks_per_second)
+  start = pushed(Game(lunch), no_push, each(0, 4) * ticks_per_second)
   for won in [
     unwound(start),
     following_the_glow(start, 1100.0),

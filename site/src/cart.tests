@@ -1,9 +1,9 @@
-import ./helpers { two_tables }
+import ./helpers { jade_and_chili, no_push }
 
 const right = vec2(1.0, 0.0)
 const down = vec2(0.0, 1.0)
 
-fn pushed(take cart: Cart, push: Vector, ticks: Int) -> Cart {
+fn rolled(take cart: Cart, push: Vector, ticks: Int) -> Cart {
   for _ in 0..ticks { cart.roll(push, 1.0 / 60.0) }
   cart
 }
@@ -11,28 +11,28 @@ fn pushed(take cart: Cart, push: Vector, ticks: Int) -> Cart {
 fn parked() -> Cart { Cart(vec2(0.0, 1000.0), 0.0) }
 
 test "the cart coasts for about a meter and a half, and then stops dead" {
-  rolling = pushed(parked(), right, 120)
-  stopped = pushed(rolling, vec2(0.0, 0.0), 120)
+  rolling = rolled(parked(), right, 120)
+  stopped = rolled(rolling, no_push, 120)
   expect 1200.0 < stopped.position.x - rolling.position.x < 1800.0
   expect stopped.velocity.length() == 0.0
 }
 
 test "the cart is slower to start across its casters than along them" {
-  along = pushed(parked(), right, 15).velocity.length()
-  expect pushed(parked(), down, 15).velocity.length() < along * 0.8
-  expect pushed(parked(), -right, 15).velocity.length() < along * 0.8
+  along = rolled(parked(), right, 15).velocity.length()
+  expect rolled(parked(), down, 15).velocity.length() < along * 0.8
+  expect rolled(parked(), -right, 15).velocity.length() < along * 0.8
 }
 
 test "the casters swivel first, and the body follows" {
-  soon = pushed(parked(), down, 30)
+  soon = rolled(parked(), down, 30)
   expect soon.casters.all(caster => caster > soon.heading)
-  later = pushed(parked(), down, 240)
+  later = rolled(parked(), down, 240)
   expect later.heading.is_near(pi / 2.0, 0.01)
   expect later.casters.all(caster => caster.is_near(pi / 2.0, 0.01))
 }
 
 test "a longer push is no stronger" {
-  expect pushed(parked(), right * 4.0, 60) == pushed(parked(), right, 60)
+  expect rolled(parked(), right * 4.0, 60) == rolled(parked(), right, 60)
 }
 
 test "the cart stays off the tables and inside the walls" {
@@ -40,9 +40,9 @@ test "the cart stays off the tables and inside the walls" {
   var cart = Cart(vec2(0.0, 4000.0), 0.0), hardest = 0.0
   for _ in 0..300 {
     cart.roll(push, 1.0 / 60.0)
-    hardest = max(hardest, cart.bounce_off_room(two_tables))
+    hardest = max(hardest, cart.bounce_off_room(jade_and_chili))
     expect cart.position.x.abs() < 6081.0 and 419.0 < cart.position.y < 7581.0
-    expect two_tables.all(table => (cart.position - table.center.vector()).length() > 979.0)
+    expect jade_and_chili.all(table => (cart.position - table.center.vector()).length() > 979.0)
   }
 
   expect hardest > 1000.0

@@ -1,4 +1,4 @@
-import ./helpers { at, two_tables }
+import ./helpers { at, jade_and_chili }
 
 const jade = Table { cloth: :jade, center: Point { x: 0, y: 4000 } }
 
@@ -21,5 +21,5 @@ test "a place outside the room is rounded to its wall" {
 }
 
 test "two tables may not share a cloth" {
-  expect have_own_cloths(two_tables) and not have_own_cloths(two_tables + [jade])
+  expect have_own_cloths(jade_and_chili) and not have_own_cloths(jade_and_chili + [jade])
 }

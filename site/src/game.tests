@@ -1,15 +1,8 @@
 import random
 import ./cart { direction }
-import ./helpers { at, distances_along, retracing_push, unwound, way_outside }
+import ./helpers { at, distances_along, no_push, pushed, retracing_push, unwound, way_outside }
 import ./lunches { banquets, regulars }
 import ./rooms { Room }
-
-const no_push = vec2(0.0, 0.0)
-
-fn pushed(take game: Game, push: Vector, ticks: Int) -> Game {
-  for _ in 0..ticks { game.tick(push) }
-  game
-}
 
 test "the clock waits for the first push" {
   idle = pushed(Game(regulars[0]), no_push, 30)

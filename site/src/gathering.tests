@@ -1,10 +1,9 @@
 // How the line takes up the slack that a fold lets go of.
 import random
-import vectors { vec2 }
 import ./cart { direction }
 import ./floor { Point, Vector, door, is_open }
 import ./game { Game, ticks_per_second }
-import ./helpers { at, distances_along, driven, folded, way_outside }
+import ./helpers { at, distances_along, driven, folded, no_push, way_outside }
 import ./line { Line }
 import ./lunches { banquets }
 import ./tightening { tighten_after_fold }
@@ -40,7 +39,7 @@ test "after a fold, neither the line nor a customer jumps, and everyone stays in
   for _ in 0..5 * ticks_per_second {
     if game.phase.is_won() { break }
     before = copy game
-    game.tick(vec2(0.0, 0.0))
+    game.tick(no_push)
     expect before.line.points.all(corner => distance_to(game.line.points, corner) < 400.0)
     expect game.line.points.all(corner => distance_to(before.line.points, corner) < 400.0)
 

@@ -7,15 +7,23 @@ import ./windings { Winding }
 
 pub fn at(x: Across, y: Down) -> Point { Point { x, y } }
 
-pub const two_tables: List<Table> = [
+// These aren't where any room has them, but at places that are easy to work with by hand.
+pub const jade_and_chili: List<Table> = [
   Table { cloth: :jade, center: at(2000, 4000) },
   Table { cloth: :chili, center: at(-2000, 4000) },
 ]
 
 pub fn line_along(path: [Point]) -> Line {
-  var line = Line(two_tables)
+  var line = Line(jade_and_chili)
   for point in path { expect line.lead_to(point) }
   line
+}
+
+pub const no_push = vec2(0.0, 0.0)
+
+pub fn pushed(take game: Game, push: Vector, ticks: Int) -> Game {
+  for _ in 0..ticks { game.tick(push) }
+  game
 }
 
 // A simple player, who pushes the cart back along its own line.
@@ -29,13 +37,27 @@ pub fn unwound(take game: Game) -> Game {
   game
 }
 
+// The same player at a creep, who's too slow to bump anything.
+pub fn crept(take game: Game) -> Game {
+  while game.phase is :waiting | :unwinding {
+    game.tick((retracing_push(game) * 800.0 - game.cart.velocity) / 300.0)
+  }
+
+  game
+}
+
+// This brakes in time to stop at the place.
+pub fn push_toward(game: Game, place: Point) -> Vector {
+  (place.vector() - game.cart.position - game.cart.velocity * 0.25) / 400.0
+}
+
 // Drives to each place in turn, and stops at the last.
 pub fn driven(take game: Game, places: [Point]) -> Game {
   for place in places {
     while game.phase is :waiting | :unwinding {
       way = place.vector() - game.cart.position
       if way.length() < 60.0 and game.cart.velocity.length() < 100.0 { break }
-      game.tick((way - game.cart.velocity * 0.25) / 400.0)
+      game.tick(push_toward(game, place))
     }
   }
 

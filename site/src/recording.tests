@@ -1,10 +1,10 @@
 import vectors { vec2 }
-import ./helpers { retracing_push }
+import ./helpers { at, no_push, push_toward, retracing_push }
 import ./lunches { banquets, regulars }
 
 test "a replay is the game as it was played, at every tick, without the waiting or the serving" {
   var game = Game(regulars[0]), recording = Recording()
-  for _ in 0..77 { recording.record_tick(edit game, vec2(0.0, 0.0)) }
+  for _ in 0..77 { recording.record_tick(edit game, no_push) }
   var history: List<Game> = [game]
   while not game.phase.is_won() {
     push = retracing_push(game)
@@ -26,11 +26,8 @@ test "a replay folds each table when the game did, even beside a snapshot" {
   recording.record_fold(edit game)
   first_fold = each(179, 180, 181)
   while not game.phase.is_won() {
-    place = if game.folds.is_empty() { vec2(-4200.0, 3500.0) } else { vec2(-1100.0, 3100.0) }
-    recording.record_tick(
-      edit game,
-      (place - game.cart.position - game.cart.velocity * 0.25) / 400.0,
-    )
+    place = if game.folds.is_empty() { at(-4200, 3500) } else { at(-1100, 3100) }
+    recording.record_tick(edit game, push_toward(game, place))
     if game.clock >= first_fold { recording.record_fold(edit game) }
     history.push(game)
   }
@@ -62,8 +59,7 @@ test "a replay ends where the game was served now, even on the fold's tick or be
     if game.clock == serve_at { recording.record_serve_now(edit game) }
     history.push(game)
     if game.phase.is_won() { break }
-    way = vec2(-1100.0, 5200.0) - game.cart.position
-    recording.record_tick(edit game, (way - game.cart.velocity * 0.25) / 400.0)
+    recording.record_tick(edit game, push_toward(game, at(-1100, 5200)))
   }
 
   recording.record_tick(edit game, vec2(1.0, 0.0))

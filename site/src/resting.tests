@@ -4,12 +4,10 @@ import vectors { vec2 }
 import ./cart { angle_of, direction }
 import ./floor { Point, Table, Vector, clearance, door, is_open }
 import ./game { Game, ticks_per_second }
-import ./helpers { at, folded, retracing_push }
+import ./helpers { at, folded, no_push, retracing_push }
 import ./lunches { Lunch, regulars }
 import ./rooms { Room }
 import ./windings { Turn, Winding, cw }
-
-const no_push = vec2(0.0, 0.0)
 
 // Undoes the last winding, which leaves the cart behind its table with the line bent round that.
 // With a fold, the cart first folds away another table that the line was wound round.

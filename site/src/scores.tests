@@ -1,4 +1,4 @@
-import ./helpers { retracing_push, unwound }
+import ./helpers { crept, unwound }
 import ./lunches { banquets, regulars }
 
 test "stars add up over several tries, and a time has to be under par" {
@@ -15,13 +15,8 @@ test "stars add up over several tries, and a time has to be under par" {
 
 test "every star can be earned, by hurrying or by creeping" {
   lunch = regulars[each(0..6)]
-  var game = Game(lunch)
-  expect Score.of(unwound(game)).meets(:quick, lunch)
-
-  while game.phase is :waiting | :unwinding {
-    game.tick((retracing_push(game) * 800.0 - game.cart.velocity) / 300.0)
-  }
-
+  expect Score.of(unwound(Game(lunch))).meets(:quick, lunch)
+  game = crept(Game(lunch))
   expect game.phase.is_won() and Score.of(game).meets(:careful, lunch)
 }
 
@@ -29,10 +24,6 @@ test "every star can be earned, by hurrying or by creeping" {
 test "a banquet's star for not bumping can be earned by creeping" {
   set_time_limit(120s)
   lunch = each(banquets)
-  var game = Game(lunch)
-  while game.phase is :waiting | :unwinding {
-    game.tick((retracing_push(game) * 800.0 - game.cart.velocity) / 300.0)
-  }
-
+  game = crept(Game(lunch))
   expect game.phase.is_won() and Score.of(game).meets(:careful, lunch)
 }

@@ -1,9 +1,9 @@
-import ./helpers { at, two_tables }
+import ./helpers { at, jade_and_chili }
 import ./windings { ccw, cw }
 
 fn read(path: [Point]) -> List<Winding> {
   var found = Windings()
-  for i in 1..path.size { wind(edit found, two_tables, path[i - 1], path[i]) }
+  for i in 1..path.size { wind(edit found, jade_and_chili, path[i - 1], path[i]) }
   found.list
 }
 
@@ -27,4 +27,4 @@ test "a stop exactly on a stripe counts once if the path goes on, and not if it 
   expect read([at(0, 6000), at(3000, 6000), at(0, 6000)]).is_empty()
 }
 
-expect are_in_order(two_tables) and not are_in_order(two_tables.reversed())
+expect are_in_order(jade_and_chili) and not are_in_order(jade_and_chili.reversed())

@@ -1,5 +1,5 @@
 import vectors { vec2 }
-import ./helpers { at, driven, folded, retracing_push }
+import ./helpers { at, driven, folded, no_push, retracing_push }
 import ./lunches { banquets, regulars }
 
 test "the advice leads through a lunch, one step at a time" {
@@ -30,7 +30,7 @@ test "the advice says how to start, when the line is at full stretch, and when l
 
   expect advice(game)
     == "The line can't stretch any further. Go clockwise round Chili, across its stripe and no other."
-  while game.phase == :unwinding { game.tick(vec2(0.0, 0.0)) }
+  while game.phase == :unwinding { game.tick(no_push) }
   expect advice(game)
     == "Ten minutes have gone, and so has lunchtime. Start over for a fresh batch."
 }
