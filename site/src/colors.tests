@@ -1,28 +1,21 @@
-import test_tabs { BrowserTab, css, open_tab, wait }
+import test_tabs { css, open_tab, wait }
 import vectors { vec2 }
 import ./floor { Table }
 import ./lunches { regulars }
 import ./photos { Photo, Rgb, Screenshots, photograph }
-import ./player { drawn_line, drive_to }
+import ./player { drawn_line, drive_to, open_lunch }
 import ./trail { Trail }
 import ./rooms
 import ./cart
 
 with test_tabs, Screenshots = process("../tools/read_screenshots.mjs")
 
+// The stripes take this much longer to change their widths than a lunch takes to open.
+const stripes_settling = 300ms
+
 // This spot is clear of the table's name and its dishes.
 fn cloth_color(photo: Photo, table: Table) -> Rgb {
   photo.on_floor(table.center.vector() + vec2(0.0, 210.0))
-}
-
-fn open_lunch(title: Str) -> BrowserTab {
-  tab = open_tab("/")
-  tab.set_frame_rate(10)
-  tab.click(css("nav .title", text: title))
-
-  // The stripes take a moment to change their widths.
-  wait(500ms)
-  tab
 }
 
 // What's seen along a table's stripe, at this many millimeters to one side of its middle.
@@ -43,7 +36,9 @@ fn share_of(cloth: Rgb, tiles: Rgb, seen: Rgb) -> F64 {
 test "every table has a stripe in its own color, with arrows on the one to cross next" {
   set_time_limit(120s)
   lunch = regulars[each(0, 5)]
-  photo = photograph(open_lunch(lunch.title), "stripes")
+  tab = open_lunch(lunch.title)
+  wait(stripes_settling)
+  photo = photograph(tab, "stripes")
   tiles = photo.on_floor(vec2(-6000.0, 7500.0))
   for table in lunch.room.tables {
     cloth = cloth_color(photo, table)
@@ -90,6 +85,7 @@ test "the five tables differ in color, and each tag in the list has its table's"
   set_time_limit(120s)
   lunch = regulars[5]
   tab = open_lunch(lunch.title)
+  wait(stripes_settling)
   photo = photograph(tab, "cloths")
   colors = Map.of(lunch.room.tables, table => (table.cloth, cloth_color(photo, table)))
   expect colors.size == 5
@@ -108,6 +104,7 @@ test "the five tables differ in color, and each tag in the list has its table's"
 test "a table in reach is ringed in its own color, and leaves a faint mark when it's folded" {
   set_time_limit(120s)
   tab = open_lunch("Nested Baskets")
+  wait(stripes_settling)
   ginger = rooms.three_tables.tables[1]
   (center, on_ring) = (ginger.center.vector(), ginger.center.vector() + vec2(1200.0, 900.0))
   far = photograph(tab, "far")

@@ -1,11 +1,7 @@
 import test_tabs { BrowserTab, becomes_true, css, wait }
 import vectors { vec2 }
 import ./floor { Vector }
-import ./player {
-  beside_ginger, cart_position, customers_in_turn, drawn_line, drive_figure_eight, drive_to,
-  figures, hold, leave_the_page, open_lunch, open_muted, position_of, spelled_tags, unwind,
-  unwind_watching,
-}
+import ./player { beside_ginger, cart_position, customers_in_turn, drawn_line, drive_figure_eight, figures, hold, leave_the_page, open_muted, position_of, spelled_tags, unwind, unwind_watching }
 
 with test_tabs
 
@@ -123,16 +119,22 @@ fn replay_clock(tab: BrowserTab) -> Int {
   tab.value("Replay time").to_int() else panic("that isn't a time")
 }
 
-// Finds the tick on which the rail loses a winding, within the tenth of a second that's listed.
-fn tick_of_undoing(tab: BrowserTab, index: Int) -> Int {
-  listed = tenths(tab.texts(css(".replay small"))[index])
-  for tick in listed * 6..listed * 6 + 6 {
+// Scrubs through the tenth of a second that's listed as `time`, and stops on the first tick on
+// which just `count` of `items` are left.
+fn tick_that_leaves(tab: BrowserTab, time: Str, count: Int, items: Str) -> Int {
+  for tick in tenths(time) * 6..tenths(time) * 6 + 6 {
     tab.type("Replay time", "{tick}")
-    if tab.count(css(".rail li")) == 1 - index { return tick }
+    if tab.count(css(items)) == count { return tick }
   }
 
-  panic("nothing came undone then")
+  panic("nothing went then")
 }
+
+fn tick_of_undoing(tab: BrowserTab, index: Int) -> Int {
+  tick_that_leaves(tab, tab.texts(css(".replay small"))[index], 1 - index, ".rail li")
+}
+
+fn tick_of_fold(tab: BrowserTab, time: Str) -> Int { tick_that_leaves(tab, time, 2, ".table") }
 
 test "the replay runs at 2.5 times the game's speed, and at 0.6 within 0.6 seconds of an undoing" {
   set_time_limit(120s)
@@ -288,23 +290,12 @@ test "however the replay is moving, it stands still from when the help opens unt
 
 // Folds Ginger in Nested Baskets, and opens the replay. It returns the time that the fold was made.
 fn replay_a_fold() -> (BrowserTab, Text) {
-  tab = open_lunch("Nested Baskets")
-  drive_to(tab, -1100.0, 5200.0)
+  tab = beside_ginger()
   tab.press("f")
   time = figures(tab)[1]
   expect says_soon(tab, "Watch the replay")
   tab.click("Watch the replay")
   (tab, time)
-}
-
-// Finds the tick on which Ginger goes, within the tenth of a second that's listed.
-fn tick_of_fold(tab: BrowserTab, time: Str) -> Int {
-  for tick in tenths(time) * 6..tenths(time) * 6 + 6 {
-    tab.type("Replay time", "{tick}")
-    if tab.count(css(".table")) == 2 { return tick }
-  }
-
-  panic("nothing was folded then")
 }
 
 test "the replay lists all that a fold took off, and stands the table up when it's scrubbed back" {

@@ -1,12 +1,10 @@
-import test_tabs {
-  BoundingBox, BrowserTab, css, open_blank_tab, open_tab, role, wait, becomes_true,
-}
+import test_tabs { BoundingBox, BrowserTab, becomes_true, css, open_tab, role, wait }
 import vectors { vec2 }
 import ./floor { Vector }
 import ./lunches { banquets, regulars }
 import ./player {
   beside_ginger, cart_position, drawn_line, drive_figure_eight, drive_to, figures, hold, is_inside,
-  listed, open_lunch, open_muted, point_at, wait_for_cart,
+  listed, open_at, open_lunch, open_muted, point_at, wait_for_cart,
 }
 import ./trail { Trail }
 
@@ -14,11 +12,7 @@ with test_tabs
 
 test "on a phone the longest tangle fits, and the cart follows a finger" {
   set_time_limit(120s)
-  tab = open_blank_tab()
-  tab.add_touch_screen()
-  tab.resize(360, 740)
-  tab.visit("/")
-  tab.set_frame_rate(10)
+  tab = open_at(360, 740, has_touch: true)
   tab.finger_down(role(:img, "The dining room"), 1300.0, 4000.0)
   wait(4s)
   tab.finger_up()
@@ -128,11 +122,7 @@ test "on a phone held either way, it's all in view after a win and all through t
 
 // Opens Nested Baskets by touch, and holds a finger on Ginger's left until the cart is there.
 fn touch_beside_ginger(phone: Phone) -> BrowserTab {
-  tab = open_blank_tab()
-  tab.add_touch_screen()
-  tab.resize(phone.width, phone.height)
-  tab.visit("/")
-  tab.set_frame_rate(10)
+  tab = open_at(phone.width, phone.height, has_touch: true)
   tab.tap(css("nav .title", text: "Nested Baskets"))
   expect_in_view(tab, phone)
   place = vec2(-1050.0, 5200.0)
@@ -457,11 +447,7 @@ test "with a fold still left, both buttons are in view, and a late tap on Serve 
 
 test "at 1366x768 the whole menu is in view, whichever lunch is chosen, even on a touch screen" {
   set_time_limit(120s)
-  tab = open_blank_tab()
-  if each(false, true) { tab.add_touch_screen() }
-  tab.resize(1366, 768)
-  tab.visit("/")
-  tab.set_frame_rate(10)
+  tab = open_at(1366, 768, has_touch: each(false, true))
 
   // Saved times take up room in the rows.
   scores = (regulars + banquets).map(lunch => `"` + lunch.title + `":{"ticks":35999,"bumps":0}`)

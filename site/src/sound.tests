@@ -1,5 +1,5 @@
 import test_tabs { css, open_tab, role, wait }
-import ./player { beside_ginger, drive_to, figures, hold, open_lunch, open_muted, unwind }
+import ./player { beside_ginger, figures, hold, open_muted, unwind }
 
 data FakeSpeaker { allows_sound: Bool = true }
 
@@ -52,8 +52,7 @@ test "a new winding has a falling note" {
 
 test "a fold that takes windings off chimes once" {
   set_time_limit(120s)
-  tab = open_lunch("Nested Baskets")
-  drive_to(tab, -1100.0, 5200.0)
+  tab = beside_ginger()
   tab.click(role(:button, "Unmute"))
   tab.press("f")
   wait(300ms)
