@@ -1,5 +1,5 @@
 // The eyes and hands that page tests play with.
-import test_tabs { BoundingBox, BrowserTab, becomes_true, css, open_blank_tab, open_tab, role, wait }
+import test_tabs { BoundingBox, BrowserTab, becomes_true, css, open_tab, role, wait }
 import vectors { vec2 }
 import ./floor { Vector }
 import ./helpers { distances_along, way_outside }
@@ -9,16 +9,6 @@ import ./trail { Trail }
 pub fn open_muted() -> BrowserTab {
   tab = open_tab("/")
   tab.click("Mute")
-  tab
-}
-
-// A page only learns of a touch screen as it loads.
-pub fn open_at(width: Int, height: Int, has_touch: Bool = false) -> BrowserTab {
-  tab = open_blank_tab()
-  if has_touch { tab.add_touch_screen() }
-  tab.resize(width, height)
-  tab.visit("/")
-  tab.set_frame_rate(10)
   tab
 }
 

@@ -1,7 +1,10 @@
 import test_tabs { BrowserTab, becomes_true, css, wait }
 import vectors { vec2 }
 import ./floor { Vector }
-import ./player { beside_ginger, cart_position, customers_in_turn, drawn_line, drive_figure_eight, figures, hold, leave_the_page, open_muted, position_of, spelled_tags, unwind, unwind_watching }
+import ./player {
+  beside_ginger, cart_position, customers_in_turn, drawn_line, drive_figure_eight, figures, hold,
+  leave_the_page, open_muted, position_of, spelled_tags, unwind, unwind_watching,
+}
 
 with test_tabs
 
