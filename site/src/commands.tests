@@ -1,4 +1,4 @@
-import test_tabs { css, wait }
+import test_tabs { css, open_tab, wait }
 import ./player { cart_position, drive_figure_eight, figures, hold, open_muted }
 
 test "Backspace starts a lunch over, and its clock waits for a push" with test_tabs {
@@ -24,6 +24,19 @@ test "Backspace starts over from a replay too, even on its slider" with test_tab
   tab.click("Watch the replay")
   tab.press_in("Replay time", "backspace")
   expect tab.count(css(".replay")) == 0 and figures(tab) == ["2", "0:00.0", "0"]
+}
+
+test "the shortcuts do what the help says" with test_tabs {
+  tab = open_tab("/")
+  tab.press("p")
+  expect not tab.is_visible("Paused")
+  hold(tab, "left", 250ms)
+  tab.press("p")
+  expect tab.is_visible("Paused")
+  tab.press("r")
+  expect not tab.is_visible("Paused") and figures(tab)[1] == "0:00.0"
+  tab.press("?")
+  expect tab.is_visible("These cancel.")
 }
 
 test "the help lists each shortcut" with test_tabs {

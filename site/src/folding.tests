@@ -39,7 +39,7 @@ test "F folds Ginger away, and everyone is served once the line has shuffled str
   expect tab.is_visible("All 91 customers were served, in the order that they came.")
 }
 
-test "the button folds Chili, F then does nothing beside Ginger, and starting over undoes it all" {
+test "the Fold button folds Chili, F then does nothing beside Ginger, and starting over undoes it all" {
   set_time_limit(120s)
   tab = open_lunch("Nested Baskets")
   drive_to(tab, -3300.0, 4300.0)

@@ -217,7 +217,7 @@ test "wherever the cart wins, a full house ends up at the tables, each with room
   expect_full_house_seated(won_beside_a_table(room, each(0..8)), room.tables)
 }
 
-test "so it does at the tables that are left, whichever ones have been folded" {
+test "whichever tables have been folded, a full house ends up at those that are left" {
   set_time_limit(120s)
   lunch = each(banquets)
   (tables, first) = (lunch.room.tables, each(0..5))

@@ -86,13 +86,13 @@ test "a line that a fold has freed is straight within ten seconds" {
   expect line.is_free() and is_straight_in_ten_seconds(line)
 }
 
-test "so is one that's longer than any banquet's can grow" {
+test "a freed line that's longer than any banquet's can grow is straight within ten seconds" {
   set_time_limit(120s)
   line = doubled_back(each(0, 2, 11), 7)
   expect line.length() > 170_000 and is_straight_in_ten_seconds(line)
 }
 
-test "so is one that will only just clear a table" {
+test "a freed line that will only just clear a table is straight within ten seconds" {
   // The door can see the cart past Jade when it's this far across, and no further.
   var line = banquets[0].room.tangle([cw(:jade), cw(:ginger), ccw(:jade)])
   _ = line.fold_away(:ginger)

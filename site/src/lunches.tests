@@ -2,7 +2,7 @@ import ./game { Game }
 import ./helpers { spelled, unwound }
 import ./tightening { tighten_with_no_fold }
 
-test "each lunch's line starts with just the windings on the menu, and ends at the cart" {
+test "each lunch's line starts with just the windings that it's given, and ends at the cart" {
   for lunch in regulars {
     line = lunch.room.tangle(lunch.tangle)
     expect line.windings.list == lunch.tangle and line.end() == lunch.room.start

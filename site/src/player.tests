@@ -67,6 +67,10 @@ pub fn point_at(tab: BrowserTab, place: Vector) {
   tab.point_at(role(:img, "The dining room"), place.x, place.y)
 }
 
+pub fn touch(tab: BrowserTab, place: Vector, finger: Int = 1) {
+  tab.finger_down(role(:img, "The dining room"), place.x, place.y, finger: finger)
+}
+
 // Goes to another page, does something there, and comes Back to the page as the browser kept it.
 pub fn leave_the_page(tab: BrowserTab, meanwhile: fn()) {
   // The simulated browser would load the page afresh, and a measurement moves the test to Chromium.
@@ -194,6 +198,19 @@ pub fn drive_figure_eight(tab: BrowserTab) {
   ]
   for (key, tenths) in legs { hold(tab, key, 100ms * tenths) }
   expect tab.is_visible("Watch the replay")
+}
+
+// Wins Figure Eight, and opens its replay.
+pub fn open_replay() -> BrowserTab {
+  tab = open_muted()
+  expect not tab.is_visible("Watch the replay")
+  unwind(tab)
+  tab.click("Watch the replay")
+  tab
+}
+
+pub fn replay_clock(tab: BrowserTab) -> Int {
+  tab.value("Replay time").to_int() else panic("that isn't a time")
 }
 
 fn keys_along(way: Vector) -> List<Text> {

@@ -26,6 +26,15 @@ fn read_tags(tab: BrowserTab, tags: Str) -> List<Text> {
   List.filled_by(tab.count(css(tags)), i => read_tag(tab, "{tags}:nth-child({i + 1})"))
 }
 
+test "the rail lists the windings from the door, and the advice is to undo the last" {
+  tab = open_tab("/")
+  expect tab.texts(css(".rail li")) == ["Jade", "Chili"]
+  expect tab.attribute(css(".rail .cloth-jade"), "aria-label") == "clockwise round Jade"
+  expect tab.attribute(css(".rail .cloth-chili"), "aria-label") == "counterclockwise round Chili"
+  hold(tab, "down", 100ms)
+  expect tab.is_visible("Go clockwise round Chili, across its stripe and no other.")
+}
+
 test "each winding's icon goes round the way that the winding does" {
   set_time_limit(120s)
   tab = open_tab("/")

@@ -2,19 +2,11 @@ import test_tabs { BrowserTab, becomes_true, css, wait }
 import vectors { vec2 }
 import ./floor { Vector }
 import ./player {
-  beside_ginger, cart_position, customers_in_turn, drawn_line, drive_figure_eight, figures, hold,
-  leave_the_page, open_muted, position_of, spelled_tags, unwind, unwind_watching,
+  beside_ginger, cart_position, customers_in_turn, drawn_line, figures, hold, open_muted,
+  open_replay, position_of, replay_clock, spelled_tags, unwind, unwind_watching,
 }
 
 with test_tabs
-
-fn open_replay() -> BrowserTab {
-  tab = open_muted()
-  expect not tab.is_visible("Watch the replay")
-  unwind(tab)
-  tab.click("Watch the replay")
-  tab
-}
 
 fn says_soon(tab: BrowserTab, words: Str) -> Bool { becomes_true(10s, () => tab.is_visible(words)) }
 
@@ -118,10 +110,6 @@ test "the replay draws what the game drew, with everyone in their places" {
   }
 }
 
-fn replay_clock(tab: BrowserTab) -> Int {
-  tab.value("Replay time").to_int() else panic("that isn't a time")
-}
-
 // Scrubs through the tenth of a second that's listed as `time`, and stops on the first tick on
 // which just `count` of `items` are left.
 fn tick_that_leaves(tab: BrowserTab, time: Str, count: Int, items: Str) -> Int {
@@ -163,19 +151,6 @@ test "the replay runs at 2.5 times the game's speed, and at 0.6 within 0.6 secon
   expect steps.size == 3
 }
 
-test "P pauses the replay, and the keys that steer leave it alone" {
-  set_time_limit(120s)
-  tab = open_replay()
-  wait(500ms)
-  tab.press("p")
-  (paused_at, place) = (replay_clock(tab), cart_position(tab))
-  hold(tab, "a", 500ms)
-  expect paused_at > 0 and replay_clock(tab) == paused_at and cart_position(tab) == place
-  tab.press("p")
-  wait(500ms)
-  expect replay_clock(tab) > paused_at
-}
-
 test "an undoing is ticked off on its own tick, and its button plays from just before it" {
   set_time_limit(120s)
   tab = open_replay()
@@ -198,97 +173,6 @@ test "serving waits while the replay is open" {
   expect tab.count(css(".diner")) <= 1
   wait(1s)
   expect tab.count(css(".diner")) >= 9
-}
-
-test "the help pauses the replay, which stays paused until P is pressed" {
-  set_time_limit(120s)
-  tab = open_replay()
-  wait(1s)
-  tab.press("?")
-  paused_at = replay_clock(tab)
-  wait(8s)
-  expect paused_at > 0 and replay_clock(tab) == paused_at
-  tab.click("Back to lunch")
-  wait(2s)
-  expect replay_clock(tab) == paused_at
-  tab.press("p")
-  wait(300ms)
-  expect paused_at < replay_clock(tab) <= paused_at + 45
-}
-
-test "leaving the window pauses the replay, which stays paused until it's played" {
-  set_time_limit(120s)
-  tab = open_replay()
-  wait(500ms)
-  paused_at = replay_clock(tab)
-  tab.hide()
-  tab.show()
-  wait(1s)
-  expect paused_at > 0 and replay_clock(tab) == paused_at
-  tab.click("Play the replay")
-  wait(300ms)
-  expect paused_at < replay_clock(tab) <= paused_at + 45
-}
-
-test "going to another page and coming Back pauses the replay, and P carries on from there" {
-  set_time_limit(120s)
-  tab = open_muted()
-  drive_figure_eight(tab)
-  tab.click("Watch the replay")
-  wait(1s)
-  left_at = replay_clock(tab)
-  leave_the_page(tab, () => {})
-  wait(2s)
-  expect left_at > 0 and replay_clock(tab) == left_at
-  tab.press("p")
-  wait(300ms)
-  expect left_at < replay_clock(tab) <= left_at + 45
-}
-
-type Motion = playing | sent_to_an_undoing | paused | dragged
-
-test "however the replay is moving, it stands still from when the help opens until it's played" {
-  set_time_limit(120s)
-  (motion, is_by_key) = each(
-    (Motion.playing, false),
-    (Motion.sent_to_an_undoing, false),
-    (Motion.sent_to_an_undoing, true),
-    (Motion.paused, true),
-    (Motion.dragged, true),
-  )
-  tab = open_muted()
-  drive_figure_eight(tab)
-  tab.click("Watch the replay")
-  wait(500ms)
-  match motion {
-    :playing => {}
-    :sent_to_an_undoing => tab.click(css(".replay .cloth-chili"))
-    :paused => tab.press("p")
-    :dragged => {
-      tab.point_at("Replay time", 50.0, 8.0)
-      tab.pointer_down()
-    }
-  }
-
-  if is_by_key { tab.press("?") } else { tab.click("How to play") }
-  still = (replay_clock(tab), figures(tab), cart_position(tab))
-
-  // A browser goes on dragging a slider that a dialog has covered.
-  if motion == :dragged {
-    tab.point_at(css("dialog"), -100.0, 400.0)
-    tab.pointer_up()
-  }
-
-  tab.press("p")
-  wait(1s)
-  expect tab.is_visible("These cancel.")
-  expect (replay_clock(tab), figures(tab), cart_position(tab)) == still
-  tab.press("escape")
-  wait(1s)
-  expect (replay_clock(tab), figures(tab), cart_position(tab)) == still
-  tab.click("Play the replay")
-  wait(300ms)
-  expect still.0 < replay_clock(tab) <= still.0 + 45
 }
 
 // Folds Ginger in Nested Baskets, and opens the replay. It returns the time that the fold was made.

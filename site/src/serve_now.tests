@@ -48,7 +48,7 @@ test "N serves Nested Baskets half a second after the fold, and that time is sav
   expect tab.count(css("nav .earned")) == 2 + 3
 }
 
-test "a player who waits wins on the same tick as before there was a button" {
+test "a player who doesn't press Serve now wins on the same tick as before it existed" {
   set_time_limit(120s)
   tab = beside_ginger()
 
@@ -63,7 +63,7 @@ test "a player who waits wins on the same tick as before there was a button" {
   expect tab.attribute("Replay time", "max") == "365"
 }
 
-test "in Wedding Feast the button comes with the second fold, and a click wins at that moment" {
+test "in Wedding Feast, Serve now comes with the second fold, and a click wins at that moment" {
   set_time_limit(120s)
   tab = open_lunch("Wedding Feast")
   drive_to(tab, -4200.0, 3500.0)
@@ -110,7 +110,7 @@ test "an N that's held down through the fold doesn't serve" {
   expect is_offered(tab) and not is_won(tab)
 }
 
-test "the button waits while the cart is behind a table, and the caption says what to do" {
+test "Serve now waits while the cart is behind a table, and the caption says what to do" {
   set_time_limit(120s)
   tab = beside_ginger()
   tab.press("f")
@@ -122,7 +122,7 @@ test "the button waits while the cart is behind a table, and the caption says wh
   expect_refused(tab)
 }
 
-test "Figure Eight never has the button, and N does nothing from start to finish" {
+test "Figure Eight never offers Serve now, and N does nothing from start to finish" {
   set_time_limit(120s)
   tab = open_muted()
   unwind_watching(tab, () => expect_refused(tab))

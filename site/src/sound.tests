@@ -78,6 +78,13 @@ test "a muted game is silent until it's unmuted" {
   expect heard() == ["thud"]
 }
 
+test "muting is remembered" {
+  tab = open_tab("/")
+  tab.click("Mute")
+  tab.reload()
+  expect tab.is_visible("Unmute")
+}
+
 test "no note is left waiting for the browser to allow sound"
     with Speaker = FakeSpeaker { allows_sound: false } {
   tab = open_tab("/")
