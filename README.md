@@ -1,117 +1,200 @@
 # Unwinding the Lunch Line
 
-A line of hungry people runs from the restaurant's door to your dumpling cart, and it's wound round
-half the room. Drive the loops that straighten it, while a tea cart and its own line open and close
-the aisles. Then everyone eats, and a replay shows each winding coming undone.
+This is a game in a web page. A line of hungry people runs from a restaurant's door to your dumpling
+cart, and it's wound round the tables. You drive the loops that straighten it, while a tea cart and its
+own line open and close the aisles. Then everyone eats, and a replay shows each winding coming undone.
 
-It's a page of HTML and SVG, written in Stet. Stet's pages are experimental, and this one has been
-tried only in Chromium.
+## Win your first lunch
 
-    stet run --watch       # serves it on port 8080, and needs Node 22.15 or later
-    stet test --scripts    # without the flag, the tests that read screenshots can't run
-    stet prove
+You need Stet, and Node 22.15 or later. Run this in the project's folder:
 
-## Playing
+    stet run --watch
 
-- Push the cart with the arrow keys or W, A, S and D, or press and hold on the floor. It's heavy, and
-  its casters have to swivel before they roll. P pauses, R or Backspace starts over, and ? shows the
-  help. After a pause or a fresh start, a key that was already down has to be pressed again.
-- W, A, S and D go by their places on the keyboard, and steering comes first. So on a Colemak
-  keyboard, where R is in S's place, R steers and it takes Backspace to start over.
-- A stripe runs from each table to the wall. Crossing one adds a winding to the list above the room,
-  or cancels the last one if that's its opposite. Arrows mark the stripe to cross next, and point
-  the way to cross it. A yellow glow leads back along the line from the cart.
-- The list shows every table's name when they all fit. Otherwise it shortens them to initials, from
-  the door's end, and no more of them than it has to. In a window that's at least 390 pixels wide, ten
-  windings can all be read. A longer list may overlap at the door's end. A pair that's canceling
-  counts toward what has to fit.
-- The line has an outline, and grows paler from the cart to the door. Where it crosses itself, the
-  strand nearer the cart is on top. Customers stand on top of all the strands, in the same order.
-- "Undone!" shows for a second after an undoing, on a plate of its own, above all else in the room.
-- On a small screen the time and the bumps move up beside the title, and on a phone that's on its side
-  everything else stands beside the room. At 390x800 and 844x390 the room, the list, the time, the
-  bumps and the caption are in view together, in a lunch and in its replay.
-- The smallest windows that work are 568x320, and 320x553 upright. From those up, the whole room, the
-  list, the time and whichever of Fold and "Serve now" can be pressed are in view together. The room
-  shrinks to make that so, and the caption may take a scroll.
-- Once no windings are left, the door can see the cart and the cart is still, serving starts by itself
-  within ten seconds. A line that has stopped just short of straight is pulled straight when the cart
-  has been still for half a second.
-- The tea cart never stops. Your customers slip through its line, but your cart bounces off it.
-- There are six lunches and a random one, and then the banquets. Stars are for finishing, for beating
-  a time and for not bumping anything. The six keep your best time and their stars, which may come
-  from different tries.
-- The line holds the cart back once it has grown by 20 meters, and a lunch ends after ten minutes.
-  When the line is too short for its customers, the last of them wait in the street.
-- The replay runs at 2.5 times the game's speed, and at 0.6 times within 0.6 seconds of an undoing or
-  a fold.
-- "Next lunch" has the right end of the caption, where no other button ever goes. So it never appears
-  on any part of where Fold, "Serve now" or "Watch the replay" has just stood.
-- Opening the replay leaves the room in view. In a low window, its controls may take a scroll.
-- The help pauses a lunch or a replay, and either stays paused when the help closes. A replay never
-  moves while the help is open, and afterwards P or its play button carries on from where it was.
-- Leaving the window or the page pauses a lunch or a replay too, and lets go of every key and finger.
-  If Back loads the page afresh, it starts as usual.
-- At 1366x768 the whole menu is in view, whichever lunch is being played.
-- There's no sound until a key has been pressed, or a click or touch has been made, since browsers
-  don't allow it. A touch counts only when the finger lifts.
+Open http://127.0.0.1:8080 in a desktop window. The first lunch is Figure Eight. Your cart is the red
+one near the door, and the list above the room has its two windings, Jade and Chili. Press and hold the
+mouse on the floor, and the cart rolls toward it.
+
+1. Lead the cart down between the tables, left below Chili, and up Chili's left side. It crosses the
+   red stripe, and Chili leaves the list.
+2. Lead it right above Chili, and down between the tables again. If the tea line is in the way, wait
+   for it to pass.
+3. Lead it right below Jade, and up Jade's right side. It crosses the green stripe, and Jade leaves
+   the list. Once the door can see the cart, the line pulls straight, and you've won.
+
+Then choose "Watch the replay" or "Next lunch".
+
+## How to play
+
+### The controls
+
+| To do this | Use this |
+|-|-|
+| Push the cart | Hold the arrow keys or W, A, S and D, or press and hold on the floor. |
+| Pause or carry on | Press P. |
+| Start over | Press R or Backspace. |
+| Fold a table, in a banquet | Press F, or the Fold button. |
+| Serve now, after a fold | Press N, or the "Serve now" button. |
+| Read the help | Press ?. |
+
+The cart is heavy, and its casters have to swivel before they roll.
+
+W, A, S and D go by their places on the keyboard, and steering comes first. So on a Colemak keyboard,
+where R is in S's place, R steers and it takes Backspace to start over. Where F steers, use the button.
+
+### Windings
+
+A winding is one turn of the line round a table, and the list above the room has them in order, from
+the door to the cart. A stripe runs from each table to the wall. Crossing one adds a winding to the
+list, or cancels the last one if that's its opposite. Arrows mark the stripe to cross next, and point
+the way to cross it. A yellow glow leads back along the line from the cart.
+
+The line holds the cart back once it has grown by 20 meters. When it's too short for its customers,
+the last of them wait in the street.
+
+The tea cart never stops or leaves its route. Your customers slip through its line, but your cart
+bounces off it.
+
+### Winning
+
+Serving starts by itself when the line runs straight. Once no windings are left, the door can see the
+cart and the cart is still, that takes ten seconds at most. A line that has stopped just short of
+straight is pulled straight when the cart has been still for half a second. A lunch that isn't won
+closes after ten minutes.
+
+There are three stars: for finishing, for beating the lunch's par time, and for not bumping anything.
+
+### The menu
+
+The menu has six regular lunches and the random Chef's Surprise, and then three banquets and the random
+Banquet Surprise. The regular lunches and the three banquets keep your best time and their stars, which
+may come from different tries. A surprise shows its stars on the receipt, and none on the menu. Chef's
+Surprise stores a score that's never shown, and Banquet Surprise stores none.
+
+"Next lunch" leads through the regular lunches and the three banquets to Banquet Surprise. After either
+surprise, it starts another of the same kind.
+
+### Pausing
+
+The help pauses a lunch or a replay, and so does leaving the window or the page. Either stays paused
+afterwards, and a replay carries on from where it was with P or its play button. A replay never moves
+while the help is open.
+
+Leaving lets go of every key and finger. After any pause or a fresh start, a key that was already down
+has to be pressed again.
 
 ## Banquets
 
-Nested Baskets and Lotus Wrap allow one fold, and Wedding Feast allows two. They keep times and stars
-as the six do. Their pars of 12, 20 and 20 seconds can be beaten with the best folds, but not by only
-following the glow. The six and Chef's Surprise have no folds.
+Only in a banquet may you fold a table away. These pars can be beaten with the best folds, but not by
+only following the glow.
 
-- A table is in reach when the cart's center is within 1.5 meters of its own. With a fold left it's
-  ringed, and F or the button beside the caption folds it. Where F steers, use the button. A second
-  finger can press that while the first one steers. A fold takes no time on the clock.
-- Nothing folds out of reach, with no folds left, before the first push, while paused, behind the
-  help, in a replay, after a win or after closing. Such a press is forgotten, and uses nothing up.
-- The table and its stripe go, and leave a faint mark that the cart and the line can cross. The tea
-  cart keeps its route, and diners sit only at standing tables. Starting over stands them all up.
-- Every winding round that table leaves the list. Opposites that are now neighbors then cancel, the
-  pair nearest the door first. For 2.4 seconds the list shows them struck out and shrinking in that
-  order, and the caption and a plate above the cart say how many went. A table with no windings can
-  be folded too, and that uses up the fold.
-- The line shuffles tight from where it lay. Once nothing holds it and the cart is still, it's straight
-  within ten seconds, and serving waits for that, unless you press "Serve now".
-- Banquet Surprise has four or five tables, seven to ten windings, one fold and no saved score. One
-  table's fold leaves at least two windings fewer than any other's, and under half of them. Nothing
-  says which that is. No table has over three windings, and the par is 14 seconds, plus 4 for each
-  winding that the best fold leaves.
-- "Next lunch" leads from Long Life Noodle through the three banquets to Banquet Surprise, which it
-  then repeats.
-- In the replay a table folds when it did in play, and the replay slows there as at an undoing. Its
-  list has every winding that the fold took off, with the fold's time: first the table's own, as
-  folded away, and then both of each pair, in the order that they canceled.
+| Banquet | Folds | Par, in seconds |
+|-|-|-|
+| Nested Baskets | 1 | 12 |
+| Lotus Wrap | 1 | 20 |
+| Wedding Feast | 2 | 20 |
 
-## Serving now
+Banquet Surprise has four or five tables, seven to ten windings and one fold. One table's fold leaves
+at least two windings fewer than any other's, and under half of them. Nothing says which that is. No
+table has over three windings, and the par is 14 seconds, plus 4 for each winding that the best fold
+leaves.
 
-- Once a table has been folded and no windings are left, N or the "Serve now" button skips the
-  shuffle. All the slack is taken in at once, and serving starts. The lunch's time is what the clock
-  showed, and counts for stars and best times like any other. The replay ends there too.
-- The door has to be able to see the cart. With the cart behind a table, the list can be empty while
-  a straight line would go through that table. So the button waits until the cart has moved out.
-- The button is there only when a press would work. N does nothing with a winding in the list, before
-  a fold, while paused, behind the help, in a replay, after a win or after closing, and such a press
-  is forgotten.
-- A fold that's still left needn't be used first. A second finger can press the button while the
-  first one steers.
-- On a small screen the button takes the Fold button's place, if no folds are left. It can be pressed
-  at once, so a double tap on Fold may serve. A single tap only folds, however long it's held.
+### Folding
+
+A table is in reach when the cart's center is within 1.5 meters of its own. If you have a fold left,
+the table is then ringed, and you can fold it. That takes no time on the clock.
+
+The table and its stripe go, and leave a faint mark that the cart and the line can cross. Diners sit
+only at standing tables, and starting over stands them all up.
+
+Every winding round that table leaves the list. Opposites that are now neighbors then cancel, the pair
+nearest the door first. A table with no windings can be folded too, and that uses up the fold. The line
+then shuffles tight from where it lay, and serving waits until it's straight.
+
+### Serving now
+
+Once a table has been folded and no windings are left, "Serve now" skips that shuffle, even if you have
+another fold. All the slack is taken in at once, and serving starts. The lunch's time is what the clock
+showed, and counts for stars and best times like any other.
+
+The door has to be able to see the cart. With the cart behind a table, the list can be empty while a
+straight line would go through that table. The button is there only when a press would work, so it
+waits until the cart has moved out.
+
+### Pressing Fold and "Serve now"
+
+Neither works before the first push, while paused, behind the help, in a replay, after a win or after
+closing. A press that doesn't work, for any reason, is forgotten and uses nothing up. A second finger
+can press either button while the first one steers.
+
+On a small screen "Serve now" takes the Fold button's place, if no folds are left. It can be pressed at
+once, so a double tap on Fold may serve. A single tap only folds, however long it's held.
+
+## The replay
+
+The replay runs at 2.5 times the game's speed, and at 0.6 times within 0.6 seconds of an undoing or a
+fold. A table folds when it did in play, and the replay of a lunch that was served now ends at the
+press.
+
+Its list has every winding that a fold took off, with the fold's time. First come the table's own, as
+folded away, and then both of each pair, in the order that they canceled.
+
+## What you see and hear
+
+### The room and the list
+
+- The line has an outline, and grows paler from the cart to the door. Where it crosses itself, the
+  strand nearer the cart is on top. Customers stand on top of all the strands, in the same order.
+- "Undone!" shows for a second after an undoing, on a plate of its own, above all else in the room.
+- For 2.4 seconds after a fold, the list shows the windings that went, struck out and shrinking in the
+  order that they went. The caption and a plate above the cart say how many there were.
+- The list shows every table's name when they all fit, counting a pair that's canceling. Otherwise it
+  shortens them to initials, from the door's end, and no more of them than it has to. In a window
+  that's at least 390 pixels wide, ten windings can all be read.
+- There's no sound until a key has been pressed, or a click or touch has been made, since browsers
+  don't allow it. A touch counts only when the finger lifts.
+
+### Window sizes
+
+- On a small screen the time and the bumps move up beside the title. An upright phone shows the room
+  turned, with the door on the left. On a phone that's on its side, everything else stands beside the
+  room.
+- The smallest windows that work are 568x320, and 320x553 upright. From those up, the whole room, the
+  list, the time and whichever of Fold and "Serve now" can be pressed are in view together. The room
+  shrinks to make that so, and the caption may take a scroll.
+- At 390x800 and 844x390 the bumps and the caption are in view with them, in a lunch and in its replay.
+- At 1366x768 the whole menu is in view, whichever lunch is being played.
+- Opening the replay leaves the room in view. In a low window, its controls may take a scroll.
+- In any window "Next lunch" has the right end of the caption, where no other button ever goes. So it
+  never appears on any part of where Fold, "Serve now" or "Watch the replay" has just stood.
 
 ## Limits
 
-Since the tea cart never stops, it may pass through your cart. That happens after a win, where nudging
-your cart aside would bend the line, and after closing time.
+- The page is HTML and SVG, written in Stet. Stet's pages are experimental, and this one has been tried
+  only in Chromium, with an emulated touch screen.
+- A second finger on the floor takes over the steering, and the first doesn't get it back.
+- A second finger can't press Pause while the first one steers.
+- F, N and P are reported not to work on a Russian layout, though the buttons do.
+- The replay of a lunch that was served just after a fold ends with the fold's notice and struck-out
+  windings still showing.
+- On a short upright phone, a late tap on "Serve now" can open the replay.
+- At 320 pixels wide, ten windings overlap. A longer list may overlap at the door's end in a wider
+  window too.
+- Since the tea cart never stops, it may pass through your cart. That happens after a win, where
+  nudging your cart aside would bend the line, and after closing time.
 
-## The rules, and what's proved
+## What's proved, and what's only tested
+
+A proved rule holds for every input, while a tested one has only been tried on examples. These commands
+check each kind. The tests need Chromium, and take about five minutes. Without `--scripts`, those that
+read screenshots can't run.
+
+    stet prove
+    stet test --scripts
 
 Apart from the one on sound, the proofs are about the game's rules, and not the page round them. It's
 only tested that keys, clicks and taps reach the game, that pausing, the help and a replay hold them
 back, and that the page draws what the game says. The game moves in steps called ticks, and it's only
 tested that the page plays sixty a second. Nothing proves that the page can't panic or hang.
-REVIEWS.md has the known bugs.
 
 **Only neighboring opposite windings round the same table cancel** (windings.stet, stripes.stet,
 game.stet).
@@ -176,9 +259,9 @@ recording.stet).
 - Proved: no note is rung while the game is muted, or while the browser says that it doesn't allow
   sound. That rests on Stet's experimental model of a page.
 
-The rest is only tested:
+These other things are only tested:
 - How both carts move and collide, what counts as a bump, and the line's 20 meters.
-- That the six lunches and twenty random ones can be finished by driving, and that each star on the
+- That the regular lunches and twenty random ones can be finished by driving, and that each star on the
   menu can be earned.
 - That the banquets can be finished with or without folding, that the best folds beat their pars and
   three ways of following the glow don't, and the rules of 200 Banquet Surprises.
@@ -190,10 +273,10 @@ The rest is only tested:
   has its table's, that the arrows, the glow, the ring and a folded table's mark can be seen, that
   nothing covers "Undone!", and which strand is on top at the few crossings where nobody stands.
 - What's in view on six phones and at 1366x768, that a banquet's button is in view in sixty windows,
-  where "Next lunch" stands in nine, and which names the list shortens.
+  the room's width and where "Next lunch" stands in nine, and which names the list shortens.
 - That leaving the window or the page pauses, and lets go of a key, the mouse or a finger.
 - That a replay stands still behind the help, and that the same pushes and folds give the same times
-  as they always have, and in the six lunches the same bumps.
+  as they always have, and in the regular lunches the same bumps.
 
 Nothing checks what comes out of the browser's speaker (speaker.stet), or the other colors, the fades
 and the decoration.
@@ -208,6 +291,10 @@ It's all in site/src, apart from site/tools/read_screenshots.mjs, which reads pi
 | The rest of the rules | cart, tea, diners, trail, rooms, lunches, game, recording, losses, scores and frames |
 | The page's state | play, replay, controls, commands, screen, sound and speaker |
 | The views | app, stage, rail, caption, receipt, menu_board, replay_panel, help, wording and drawing/ |
+
+The top of tightening.stet explains the three ways that a line comes straight, and app.css has the five
+layouts. A .tests file is named for its module or its subject, apart from the four that hold helpers:
+helpers, player, viewports and photos.
 
 The page uses Stet's look, icons, dialog, shortcuts and tooltips. The menu isn't widgets/tabs, whose
 arrow keys would change the lunch while you steer. An undoing or a fold isn't announced by

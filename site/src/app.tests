@@ -1,7 +1,10 @@
 // A lunch from the first picture to the last dumpling. Each other subject has its own file.
 import test_tabs { becomes_true, css, open_tab, wait }
 import vectors { vec2 }
-import ./player { cart_position, customers_in_turn, drawn_line, figures, hold, open_muted, unwind }
+import ./player {
+  cart_position, customers_in_turn, drawn_line, drive_to, figures, hold, listed, open_lunch,
+  open_muted, point_at, unwind,
+}
 
 with test_tabs
 
@@ -35,6 +38,18 @@ test "once the line is unwound it's drawn straight, and everyone is served" {
   wait(4s)
   expect tab.count(css(".diner")) == 33
   expect tab.is_visible("All 33 customers were served, in the order that they came.")
+}
+
+test "the route that README.md gives wins the first lunch, wherever the tea line has got to" {
+  set_time_limit(180s)
+  tab = open_lunch("Figure Eight")
+  wait(each(0s, 9s))
+  for (x, y) in [(-1200.0, 5500.0), (-4200.0, 5500.0), (-4200.0, 2500.0)] { drive_to(tab, x, y) }
+  expect listed(tab) == "+Jade"
+  for (x, y) in [(-1200.0, 2500.0), (-1200.0, 5500.0), (4200.0, 5500.0)] { drive_to(tab, x, y) }
+  point_at(tab, vec2(4200.0, 2500.0))
+  tab.pointer_down()
+  expect becomes_true(10s, () => tab.is_visible("Watch the replay"))
 }
 
 test "a cart that comes to rest just out from behind Jade is served, and so it is in the replay" {
